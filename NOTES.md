@@ -1,0 +1,22 @@
+# Notes
+
+## Open questions about the spec
+- **What counts as reciprocating?** Here it's giving back anything at all in a round. So a peer that
+  returns in proportion to what it gets is lowered all the way to `min_offer`, and a caller with such
+  peers should set that higher.
+- **Who is eligible for a trial?** Here it's every connected peer that isn't a partner in that round,
+  even one that has never returned anything, since peers change.
+- **Does time away count as waiting?** Here it does: a peer's place in line is part of its record, so
+  reconnecting neither gains nor loses one.
+- **What becomes of a trial in a round with no capacity?** Here it's paused, and the peer gets the
+  rest of its term afterward.
+- **May a record ever be dropped?** Here none is, so memory grows with the number of identities seen.
+
+## Rules that must always hold
+1. I'm never told to give more than my capacity, and every offer is a whole number of units.
+2. A trial lasts its full term, unless the peer leaves.
+3. A trial goes to the eligible peer that has waited longest.
+4. Nobody erases a record by reconnecting.
+5. My capacity goes first to the peers that give back the most per unit, and a peer that gives back
+   nothing gets only trials.
+6. A steady partner is offered less, and one that stops is offered more.
