@@ -1,0 +1,27 @@
+// Estimates how much a peer gives back in a round.
+
+import ./settings { Positive, Units }
+
+pub type Returns {
+  recent: List<Units> = [],
+  // The mean of the recent rounds. It's rounded up, so that any return at all counts.
+  pub readonly expected: Units = 0,
+}
+
+// Adds a round in which the peer had an offer or gave something.
+pub fn Returns.add(edit self, received: Units, memory_rounds: Positive) {
+  // The rounds before a peer starts to give say nothing about how much it gives.
+  if @expected == 0 { @recent.clear() }
+
+  if @recent.size >= memory_rounds { _ = @recent.remove(0) }
+  @recent.push(received)
+  @expected = mean_rounded_up(@recent)
+}
+
+fn mean_rounded_up(amounts: [Units]) -> Units {
+  require amounts.size > 0
+
+  var total: i128 = 0
+  for amount in amounts { total += amount }
+  Int((total + amounts.size - 1) / amounts.size)
+}
