@@ -3,9 +3,31 @@
 // An amount of whatever is being shared, such as bytes, blocks or seconds of work.
 pub type Units = Int where it >= 0
 pub type Positive = Int where it >= 1
+pub type Percent = Int where 1 <= it <= 100
 
 pub data Settings {
+  // The asking level that's assumed for a stranger. It has no default, since it depends on the
+  // unit.
+  first_offer: Positive,
+  // No asking level is lowered below this.
+  min_offer: Positive = 1,
+  // A partner's offer is cut by lower_percent each time it has reciprocated for steady_rounds.
+  steady_rounds: Positive = 3,
+  lower_percent: Percent = 10,
+  // A peer has stopped once it has given nothing for stop_rounds in a row, and its offer then goes
+  // up by raise_percent. Keep stop_rounds above the number of rounds that peers take to react.
+  stop_rounds: Positive = 2,
+  raise_percent: Percent = 20,
+  // After a partner refuses a cut, it has to reciprocate for this many rounds before the next.
+  retest_rounds: Positive = 40,
   // How many of the latest rounds with a peer its return is averaged over. A partner that gives
   // nothing for this many is dropped.
   memory_rounds: Positive = 8,
+} where min_offer <= first_offer
+
+// Rounds up, so that a percentage of a small amount is still at least one unit.
+pub fn percent_of(amount: Units, percent: Percent) -> Units {
+  claim amount * percent <= result * 100 < amount * percent + 100
+
+  amount / 100 * percent + (amount % 100 * percent).ceil_div(100)
 }

@@ -1,0 +1,55 @@
+// Plays rounds, written as R for a return and S for silence, and lists the level after each.
+fn levels_after(rounds: Str, settings: Settings = Settings { first_offer: 100 }) -> List<Int> {
+  var asking = Asking.new(settings), levels = List<Int>()
+  for round in rounds.chars {
+    if round == 'R' {
+      asking.note_return(asking.level, settings)
+    } else {
+      asking.note_silence(settings.raise_percent, settings)
+    }
+
+    levels.push(asking.level)
+  }
+
+  levels
+}
+
+test "a steady peer is offered less and less" {
+  expect levels_after("RRRRRR") == [100, 100, 90, 90, 90, 81]
+}
+
+test "a peer that stops is offered more and more" {
+  expect levels_after("SSSS") == [100, 120, 120, 144]
+}
+
+test "a single silent round isn't a stop" {
+  expect levels_after("SRSRSR") == [100, 100, 100, 100, 100, 90]
+}
+
+test "a refused cut is undone, and is tried again only after a rest" {
+  settings = Settings { first_offer: 100, retest_rounds: 5 }
+  expect levels_after("RRRSSRRRRR", settings) == [100, 100, 90, 90, 100, 100, 100, 100, 100, 90]
+}
+
+test "a peer that's still silent once the cut is undone gets a raise" {
+  expect levels_after("RRRSSSSRRR") == [100, 100, 90, 90, 100, 100, 120, 120, 120, 108]
+}
+
+test "small levels move by whole units, and stop at min_offer" {
+  expect levels_after("RRRRRRSS", Settings { first_offer: 2 }) == [2, 2, 1, 1, 1, 1, 1, 2]
+  expect levels_after("RRRRRR", Settings { first_offer: 100, min_offer: 95 }).last() == 95
+}
+
+test "a return for a smaller offer lowers the level at once, and a gift doesn't" {
+  settings = Settings { first_offer: 100 }
+  var asking = Asking.new(settings)
+  for _ in 0..5 { asking.note_return(0, settings) }
+  expect asking.level == 100
+  asking.note_return(30, settings)
+  expect asking.level == 30
+}
+
+test "a raise stops at the largest Int" {
+  most = Int.max_value()
+  expect levels_after("SSSS", Settings { first_offer: most - 1 }) == [most - 1, most, most, most]
+}
