@@ -8,6 +8,8 @@ pub type Returns {
   pub readonly expected: Units = 0,
 }
 
+pub fn Returns.new() -> Returns { Returns {} }
+
 // Adds a round in which the peer had an offer or gave something.
 pub fn Returns.add(edit self, received: Units, memory_rounds: Positive) {
   // The rounds before a peer starts to give say nothing about how much it gives.

@@ -1,0 +1,45 @@
+// All that's known about one identity, and what a round teaches about it.
+
+import ./asking { Asking }
+import ./returns { Returns }
+import ./settings { Settings, Units }
+
+pub type Record {
+  internal is_connected: Bool = true,
+  // These three are about the round that's under way. The offer is 0 if the peer has none.
+  internal offer: Units = 0,
+  internal given: Units = 0,
+  internal received: Units = 0,
+  asking: Asking,
+  returns: Returns = Returns.new(),
+}
+
+internal fn Record.new(settings: Settings) -> Record { Record { asking: Asking.new(settings) } }
+
+// The estimate of the least offer that the peer will reciprocate.
+pub fn Record.asking_level(self) -> Int { @asking.level }
+
+// The estimate of how much the peer gives back in a round.
+pub fn Record.expected_return(self) -> Int { @returns.expected }
+
+// Learns from the round, and clears its amounts. It makes no difference whether the peer is still
+// connected, or it could escape a bad round by leaving.
+internal fn Record.close_round(edit self, settings: Settings) {
+  if @offer > 0 or @received > 0 { @returns.add(@received, settings.memory_rounds) }
+
+  if @received > 0 {
+    @asking.note_return(@offer, settings)
+  } else if @was_paid() {
+    // A peer that's giving nothing could be asking for any amount, so its level is doubled.
+    raise_percent = if @returns.expected == 0 { 100 } else { settings.raise_percent }
+    @asking.note_silence(raise_percent, settings)
+  }
+
+  @offer = 0
+  @given = 0
+  @received = 0
+}
+
+// Whether the peer was offered its asking level, and got most of it. If not, a higher level
+// wouldn't have helped. Real transfers seldom come to the exact offer, so that isn't required.
+fn Record.was_paid(self) -> Bool { @offer >= @asking.level and @given > @offer / 2 }
