@@ -8,7 +8,7 @@ pub module
 
 import ./fill { Bid, accept_best }
 import ./record as records
-import ./settings as options
+import ./settings as options { percent_of }
 
 pub type Percent = options.Percent
 
@@ -18,7 +18,10 @@ pub type Settings = options.Settings
 pub type Record = records.Record
 
 // How much to give a peer in this round.
-pub data Offer<Id: Key + Copy + Owned> { peer: Id, amount: Positive }
+pub data Offer<Id: Key + Copy + Owned> { peer: Id, amount: Positive, is_trial: Bool }
+
+// A trial that's under way, and the number of rounds that it's still owed after this one.
+pub data Trial<Id: Key + Copy + Owned> { peer: Id, rounds_left: Positive }
 
 pub type ReportError = unknown_peer | total_too_large
 
@@ -36,6 +39,7 @@ pub type Slots<Id: Key + Copy + Owned> {
   pub readonly settings: Settings,
   // Nothing is ever removed, so these are in the order that the peers first joined.
   records: Map<Id, Record>,
+  pub readonly trial: Trial<Id>? = none,
 }
 
 pub fn Slots.new(settings: Settings) -> Slots<Id> { Slots { settings, records: Map() } }
@@ -52,9 +56,11 @@ pub fn Slots.join(edit self, peer: Id) {
   @records.get_or_insert(peer, Record.new(@settings)).is_connected = true
 }
 
-// Stops making offers to a peer, and keeps its record. It does nothing if the peer isn't connected.
+// Stops making offers to a peer, ends its trial if it has one, and keeps its record. It does
+// nothing if the peer isn't connected.
 pub fn Slots.leave(edit self, peer: Id) {
   if edit @records.get(peer) is some(record) { record.is_connected = false }
+  if @is_on_trial(peer) { @trial = none }
 }
 
 // Adds to what a peer was given, and what it gave back, in this round. The peer needn't have an
@@ -67,21 +73,36 @@ pub fn Slots.report(edit self, peer: Id, given: Units, received: Units) fails Re
   record.received = total_received
 }
 
-// Ends the round, learns from its reports, and returns the next round's offers, best partner first.
+// Ends the round, learns from its reports, and returns the next round's offers. With no capacity
+// there are none, and a trial that's under way is paused.
 pub fn Slots.next_round(edit self, capacity: Units) -> List<Offer<Id>> {
   for _, edit record in @records { record.close_round(@settings) }
+  if capacity == 0 { return [] }
 
-  offers = accept_best(@bids(), capacity)
-    .map(bid => { Offer { peer: bid.peer, amount: bid.asking_level } })
+  saved = percent_of(capacity, @settings.trial_percent)
+  var offers = @serve_partners(capacity - saved)
+  if @trial is none { @start_trial() }
+  if @serve_trial(saved) is some(offer) { offers.push(offer) }
 
-  for offer in offers { @records[offer.peer].offer = offer.amount }
+  // What the trial doesn't need may be enough for more partners.
+  offers + @serve_partners(capacity - offers.sum(offer => offer.amount))
+}
+
+fn Slots.serve_partners(edit self, budget: Units) -> List<Offer<Id>> {
+  var offers = List<Offer<Id>>()
+  for bid in accept_best(@open_bids(), budget) {
+    @records[bid.peer].offer = bid.asking_level
+    offers.push(Offer { peer: bid.peer, amount: bid.asking_level, is_trial: false })
+  }
+
   offers
 }
 
-fn Slots.bids(self) -> List<Bid<Id>> {
+// A peer on trial makes no bid, since its term has to run out before it can be a partner.
+fn Slots.open_bids(self) -> List<Bid<Id>> {
   var bids = List<Bid<Id>>()
   for peer, record in @records {
-    if record.is_connected and record.expected_return() > 0 {
+    if record.is_waiting() and record.expected_return() > 0 and not @is_on_trial(peer) {
       bids.push(Bid {
         peer,
         expected_return: record.expected_return(),
@@ -91,4 +112,32 @@ fn Slots.bids(self) -> List<Bid<Id>> {
   }
 
   bids
+}
+
+fn Slots.is_on_trial(self, peer: Id) -> Bool { @trial is some(trial) and trial.peer == peer }
+
+fn Slots.start_trial(edit self) {
+  peer = @longest_waiting() else return
+  @trial = Trial { peer, rounds_left: @settings.trial_rounds }
+}
+
+// A tie goes to the peer that joined first.
+fn Slots.longest_waiting(self) -> Id? {
+  var longest: Id? = none, most_rounds = -1
+  for peer, record in @records {
+    if record.is_waiting() and record.rounds_waited > most_rounds {
+      longest = peer
+      most_rounds = record.rounds_waited
+    }
+  }
+
+  longest
+}
+
+fn Slots.serve_trial(edit self, saved: Positive) -> Offer<Id>? {
+  Trial { peer, rounds_left } = try @trial.take()
+  edit record = @records[peer]
+  record.offer = min(record.asking_level(), saved)
+  if rounds_left > 1 { @trial = Trial { peer, rounds_left: rounds_left - 1 } }
+  Offer { peer, amount: record.offer, is_trial: true }
 }

@@ -9,8 +9,14 @@ fn with_gifts(gifts: [(Str, Units)]) -> Slots<Text> {
   slots
 }
 
+fn with_strangers(peers: [Str]) -> Slots<Text> {
+  var slots = Slots<Text>.new(Settings { first_offer: 10 })
+  for peer in peers { slots.join(peer) }
+  slots
+}
+
 // Plays a round in which each offer is given in full, and only the generous peers give back.
-// Returns its offers as text.
+// Returns its offers as text, with a ? after the trial.
 fn play(edit slots: Slots<Text>, capacity: Units, generous: [Str] = []) -> Text {
   offers = slots.next_round(capacity)
   for offer in offers {
@@ -21,7 +27,9 @@ fn play(edit slots: Slots<Text>, capacity: Units, generous: [Str] = []) -> Text 
     )
   }
 
-  offers.map(offer => "{offer.peer}={offer.amount}").join(" ")
+  offers
+    .map(offer => "{offer.peer}={offer.amount}{if offer.is_trial { "?" } else { "" }}")
+    .join(" ")
 }
 
 fn level_of(slots: Slots<Text>, peer: Str) -> Int? { slots.record(peer)?.asking_level() }
@@ -91,4 +99,72 @@ test "a stranger that leaves gets no record" {
   var slots = with_gifts([])
   slots.leave("ann")
   expect slots.record("ann") is none
+}
+
+// Plays some rounds in which nobody gives back, and lists who was on trial in each.
+fn tried_in(edit slots: Slots<Text>, rounds: Int) -> Text {
+  var names = List<Text>()
+  for _ in 0..rounds {
+    for offer in slots.next_round(100) {
+      if offer.is_trial { names.push(offer.peer) }
+    }
+  }
+
+  names.join(" ")
+}
+
+test "strangers take turns, each for a full term" {
+  var slots = with_strangers(["ann", "bo"])
+  expect tried_in(edit slots, 9) == "ann ann ann bo bo bo ann ann ann"
+}
+
+test "a newcomer goes behind those who were already waiting" {
+  var slots = with_strangers(["ann", "bo"])
+  expect tried_in(edit slots, 4) == "ann ann ann bo"
+  slots.join("cy")
+  expect tried_in(edit slots, 9) == "bo bo ann ann ann cy cy cy bo"
+}
+
+test "a stranger that gives back becomes a partner when its term is over" {
+  var slots = with_strangers(["ann", "bo"])
+  for _ in 0..3 { expect play(edit slots, 100, ["ann"]) == "ann=10?" }
+  expect play(edit slots, 100) == "ann=9 bo=10?"
+}
+
+test "partners can't crowd out the trial slot" {
+  var slots = with_gifts([("cy", 0), ("ann", 90), ("bo", 80), ("di", 70), ("ed", 60)])
+  expect play(edit slots, 40) == "ann=10 bo=10 di=10 cy=8?"
+}
+
+test "what the trial doesn't need goes to partners" {
+  var slots = Slots<Int>.new(Settings { first_offer: 10 })
+  for peer in 0..200 {
+    slots.join(peer)
+    slots.report(peer, given: 0, received: 30)
+  }
+
+  offers = slots.next_round(1000)
+  expect offers.size == 100 and offers.count(offer => offer.is_trial) == 1
+}
+
+test "leaving ends a trial, and rejoining doesn't win it back" {
+  var slots = with_strangers(["ann", "bo"])
+  expect tried_in(edit slots, 1) == "ann"
+  slots.leave("ann")
+  slots.join("ann")
+  expect tried_in(edit slots, 4) == "bo bo bo ann"
+}
+
+test "a waiting peer keeps its place in line when it reconnects" {
+  var slots = with_strangers(["ann", "bo", "cy"])
+  slots.leave("bo")
+  expect tried_in(edit slots, 4) == "ann ann ann cy"
+  slots.join("bo")
+  expect tried_in(edit slots, 3) == "cy cy bo"
+}
+
+test "a trial shrinks with capacity, and pauses while there's none" {
+  var slots = with_strangers(["ann", "bo"])
+  rounds = [100, 0, 0, 1, 100, 100].map(capacity => play(edit slots, capacity))
+  expect rounds == ["ann=10?", "", "", "ann=1?", "ann=10?", "bo=10?"]
 }

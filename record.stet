@@ -10,6 +10,8 @@ pub type Record {
   internal offer: Units = 0,
   internal given: Units = 0,
   internal received: Units = 0,
+  // How many rounds have ended since the peer last had an offer, or else since it first joined.
+  pub readonly rounds_waited: Units = 0,
   asking: Asking,
   returns: Returns = Returns.new(),
 }
@@ -21,6 +23,9 @@ pub fn Record.asking_level(self) -> Int { @asking.level }
 
 // The estimate of how much the peer gives back in a round.
 pub fn Record.expected_return(self) -> Int { @returns.expected }
+
+// Whether the peer could be served in this round, and isn't yet.
+internal fn Record.is_waiting(self) -> Bool { @is_connected and @offer == 0 }
 
 // Learns from the round, and clears its amounts. It makes no difference whether the peer is still
 // connected, or it could escape a bad round by leaving.
@@ -35,6 +40,7 @@ internal fn Record.close_round(edit self, settings: Settings) {
     @asking.note_silence(raise_percent, settings)
   }
 
+  @rounds_waited = if @offer > 0 { 0 } else { @rounds_waited + 1 }
   @offer = 0
   @given = 0
   @received = 0

@@ -11,6 +11,9 @@ pub data Settings {
   first_offer: Positive,
   // No asking level is lowered below this.
   min_offer: Positive = 1,
+  // The share of capacity that's saved for the trial slot, and how many rounds a trial lasts.
+  trial_percent: Percent = 20,
+  trial_rounds: Positive = 3,
   // A partner's offer is cut by lower_percent each time it has reciprocated for steady_rounds.
   steady_rounds: Positive = 3,
   lower_percent: Percent = 10,
