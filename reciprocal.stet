@@ -82,7 +82,8 @@ pub fn Slots.next_round(edit self, capacity: Units) -> List<Offer<Id>> {
   saved = percent_of(capacity, @settings.trial_percent)
   var offers = @serve_partners(capacity - saved)
   if @trial is none { @start_trial() }
-  if @serve_trial(saved) is some(offer) { offers.push(offer) }
+  spare = capacity - saved - offers.sum(offer => offer.amount)
+  if @serve_trial(saved, spare) is some(offer) { offers.push(offer) }
 
   // What the trial doesn't need may be enough for more partners.
   offers + @serve_partners(capacity - offers.sum(offer => offer.amount))
@@ -118,6 +119,7 @@ fn Slots.is_on_trial(self, peer: Id) -> Bool { @trial is some(trial) and trial.p
 
 fn Slots.start_trial(edit self) {
   peer = @longest_waiting() else return
+  @records[peer].trials_since_return += 1
   @trial = Trial { peer, rounds_left: @settings.trial_rounds }
 }
 
@@ -134,10 +136,11 @@ fn Slots.longest_waiting(self) -> Id? {
   longest
 }
 
-fn Slots.serve_trial(edit self, saved: Positive) -> Offer<Id>? {
+fn Slots.serve_trial(edit self, saved: Positive, spare: Units) -> Offer<Id>? {
   Trial { peer, rounds_left } = try @trial.take()
   edit record = @records[peer]
-  record.offer = min(record.asking_level(), saved)
+  record.offer =
+    min(record.asking_level(), if record.may_use_spare() { saved + spare } else { saved })
   if rounds_left > 1 { @trial = Trial { peer, rounds_left: rounds_left - 1 } }
   Offer { peer, amount: record.offer, is_trial: true }
 }

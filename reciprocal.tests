@@ -133,7 +133,7 @@ test "a stranger that gives back becomes a partner when its term is over" {
 
 test "partners can't crowd out the trial slot" {
   var slots = with_gifts([("cy", 0), ("ann", 90), ("bo", 80), ("di", 70), ("ed", 60)])
-  expect play(edit slots, 40) == "ann=10 bo=10 di=10 cy=8?"
+  expect play(edit slots, 40) == "ann=10 bo=10 di=10 cy=10?"
 }
 
 test "what the trial doesn't need goes to partners" {
@@ -167,4 +167,26 @@ test "a trial shrinks with capacity, and pauses while there's none" {
   var slots = with_strangers(["ann", "bo"])
   rounds = [100, 0, 0, 1, 100, 100].map(capacity => play(edit slots, capacity))
   expect rounds == ["ann=10?", "", "", "ann=1?", "ann=10?", "bo=10?"]
+}
+
+test "a free rider is offered more than the saved share ever more rarely" {
+  var slots = with_strangers(["ann"]), generous_trials = List<Int>()
+  for trial in 1..=40 {
+    for _ in 0..3 {
+      amount = slots.next_round(100)[0].amount
+      slots.report("ann", given: amount, received: 0)
+      if amount > 20 { generous_trials.push_unique(trial) }
+    }
+  }
+
+  expect generous_trials == [2, 4, 8, 16, 32]
+}
+
+test "a free rider that starts to give becomes a partner at what it was offered" {
+  var slots = with_strangers(["ann"])
+  for _ in 0..60 { _ = play(edit slots, 100) }
+  expect level_of(slots, "ann") == 160
+  expect play(edit slots, 100, ["ann"]) == "ann=20?"
+  for _ in 0..2 { _ = play(edit slots, 100, ["ann"]) }
+  expect play(edit slots, 100) == "ann=20"
 }

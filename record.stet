@@ -12,6 +12,8 @@ pub type Record {
   internal received: Units = 0,
   // How many rounds have ended since the peer last had an offer, or else since it first joined.
   pub readonly rounds_waited: Units = 0,
+  // How many trials the peer has begun since it last gave anything.
+  internal trials_since_return: Units = 0,
   asking: Asking,
   returns: Returns = Returns.new(),
 }
@@ -27,12 +29,19 @@ pub fn Record.expected_return(self) -> Int { @returns.expected }
 // Whether the peer could be served in this round, and isn't yet.
 internal fn Record.is_waiting(self) -> Bool { @is_connected and @offer == 0 }
 
+// Whether the peer's trial may go beyond the saved share, into capacity that no partner is using.
+// Never allowing that would hide a good peer that asks for more than the share, and always allowing
+// it would feed free riders. So it's allowed in the first trial since the peer last gave anything,
+// and then in the 2nd, the 4th, the 8th and so on.
+internal fn Record.may_use_spare(self) -> Bool { @trials_since_return.count_ones() <= 1 }
+
 // Learns from the round, and clears its amounts. It makes no difference whether the peer is still
 // connected, or it could escape a bad round by leaving.
 internal fn Record.close_round(edit self, settings: Settings) {
   if @offer > 0 or @received > 0 { @returns.add(@received, settings.memory_rounds) }
 
   if @received > 0 {
+    @trials_since_return = 0
     @asking.note_return(@offer, settings)
   } else if @was_paid() {
     // A peer that's giving nothing could be asking for any amount, so its level is doubled.
