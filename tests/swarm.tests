@@ -1,0 +1,102 @@
+// Runs the package against simulated peers, to check that it finds good terms and keeps them.
+
+import random
+import reciprocal { Settings, Slots, Units }
+
+// A peer that gives back a fixed amount whenever it gets at least what it asks.
+data Peer { asks: Int, gives: Units, last_given: Int = 0, total_given: Int = 0 }
+
+type Swarm {
+  peers: List<Peer>,
+  slots: Slots<Int>,
+  // Whether peers answer what they got in the round before, as tit-for-tat clients do.
+  is_lagging: Bool,
+  // How often a return is lost on the way.
+  loss_percent: Int = 0,
+  rng: random.Rng = random.new(1),
+}
+
+fn Swarm.new(take peers: List<Peer>, is_lagging: Bool) -> Swarm {
+  var slots = Slots<Int>.new(Settings { first_offer: 10 })
+  for id in 0..peers.size { slots.join(id) }
+  Swarm { peers, slots, is_lagging }
+}
+
+// Returns the total that was received. Each peer's total_given starts again from 0.
+fn Swarm.run(edit self, rounds: Int, capacity: Units) -> Int {
+  for edit peer in @peers { peer.total_given = 0 }
+  var total_received = 0
+  for _ in 0..rounds {
+    offers = Map.of(@slots.next_round(capacity), offer => (offer.peer, Int(offer.amount)))
+    for id, edit peer in @peers {
+      given = offers.get(id) else 0
+      seen = if @is_lagging { peer.last_given } else { given }
+      received = if seen >= peer.asks and @rng.below(100) >= @loss_percent { peer.gives } else { 0 }
+      @slots.report(id, given, received)
+      peer.last_given = given
+      peer.total_given += given
+      total_received += received
+    }
+  }
+
+  total_received
+}
+
+test "a lone peer's asking level is learned to within one cut" {
+  asks = each(1, 2, 7, 10, 19, 45, 150, 333, 800, 990)
+  var swarm = Swarm.new([Peer { asks, gives: 50 }], is_lagging: each(false, true))
+  _ = swarm.run(300, capacity: 1000)
+  expect swarm.run(1000, capacity: 1000) >= 50 * 1000 * 90 / 100
+  expect swarm.peers[0].total_given <= asks * 1000 * 112 / 100
+}
+
+test "the best partners are found in a crowd of free riders and poor deals" {
+  var peers = List.filled(10, Peer { asks: 1, gives: 0 })
+  peers.append(List.filled(5, Peer { asks: 30, gives: 10 }))
+  peers.append(List.filled(4, Peer { asks: 17, gives: 100 }))
+  var swarm = Swarm.new(peers, is_lagging: each(false, true))
+  _ = swarm.run(500, capacity: 100)
+  expect swarm.run(1000, capacity: 100) >= 4 * 100 * 1000 * 90 / 100
+  expect swarm.peers[..10].sum(peer => peer.total_given) <= 20 * 1000
+}
+
+test "lost returns don't drive the offer up and up" {
+  var swarm = Swarm.new([Peer { asks: 100_000, gives: 50 }], is_lagging: each(false, true))
+  swarm.loss_percent = 10
+  _ = swarm.run(500, capacity: 10_000_000)
+  expect swarm.run(2000, capacity: 10_000_000) >= 50 * 2000 * 80 / 100
+  expect swarm.peers[0].total_given <= 100_000 * 2000 * 125 / 100
+}
+
+test "the offer follows a partner whose asking level moves" {
+  var swarm = Swarm.new([Peer { asks: 40, gives: 50 }], is_lagging: each(false, true))
+  for asks in [40, 70, 15] {
+    swarm.peers[0].asks = asks
+    _ = swarm.run(150, capacity: 100)
+    expect swarm.run(200, capacity: 100) >= 50 * 200 * 90 / 100
+    expect swarm.peers[0].total_given <= asks * 200 * 112 / 100
+  }
+}
+
+test "a partner that asks for more than the saved share is won back after an outage" {
+  var swarm = Swarm.new(
+    [Peer { asks: 60, gives: 50 }, Peer { asks: 1, gives: 0 }],
+    is_lagging: each(false, true),
+  )
+  _ = swarm.run(100, capacity: 100)
+  swarm.peers[0].gives = 0
+  _ = swarm.run(100, capacity: 100)
+  expect swarm.slots.record(0)?.expected_return() == 0
+  swarm.peers[0].gives = 50
+  _ = swarm.run(200, capacity: 100)
+  expect swarm.run(200, capacity: 100) >= 50 * 200 * 90 / 100
+}
+
+test "a better peer that comes late displaces a settled partner" {
+  var swarm = Swarm.new(List.filled(3, Peer { asks: 24, gives: 30 }), is_lagging: each(false, true))
+  _ = swarm.run(200, capacity: 100)
+  swarm.peers.push(Peer { asks: 18, gives: 500 })
+  swarm.slots.join(3)
+  _ = swarm.run(100, capacity: 100)
+  expect swarm.run(200, capacity: 100) >= (500 + 30 + 30) * 200 * 90 / 100
+}
