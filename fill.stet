@@ -17,10 +17,38 @@ pub fn accept_best<Id: Key + Copy + Owned>(
   budget: Units,
 ) -> List<Bid<Id>> {
   claim result.sum(bid => bid.asking_level) <= budget
+  claim every bid in result { (old bids).has(bid) }
+  claim if (old bids).all_distinct(bid => bid.peer) { result.all_distinct(bid => bid.peer) }
+
+  // A bid is only passed over if it doesn't fit beside those that give back at least as much per
+  // unit.
+  claim every bid in old bids {
+    result.has(bid) or bid.asking_level + cost_of_rivals(bid, result) > budget
+  }
+
+  prove is_strict_weak_order(bids, is_better) by {
+    prove every a in bids {
+      every b in bids {
+        every c in bids { not is_better(a, c) or is_better(a, b) or is_better(b, c) }
+      }
+    } by {
+      ratios_are_ordered(a, b, c)
+    }
+  }
 
   bids.sort_with(is_better)
+  prove bids.sorted(is_better)
   var accepted = List<Bid<Id>>(), left: Units = budget
-  for bid in take bids {
+  for at, bid in bids {
+    invariant left == budget - accepted.sum(each => each.asking_level)
+    invariant every each in accepted { bids[..at].has(each) }
+    invariant if bids.all_distinct(each => each.peer) { accepted.all_distinct(each => each.peer) }
+    invariant every each in bids[..at] {
+      accepted.has(each) or each.asking_level + cost_of_rivals(each, accepted) > budget
+    }
+
+    prove every rival in accepted { not is_better(bid, rival) }
+    prove cost_of_rivals(bid, accepted) == budget - left
     if bid.asking_level <= left {
       left -= bid.asking_level
       accepted.push(bid)
@@ -28,4 +56,17 @@ pub fn accept_best<Id: Key + Copy + Owned>(
   }
 
   accepted
+}
+
+// What's spent on the accepted bids that give back at least as much per unit as this one.
+spec fn cost_of_rivals<Id: Key + Copy + Owned>(bid: Bid<Id>, accepted: [Bid<Id>]) -> Int {
+  accepted.sum(rival => {
+    is_as_good =
+      rival.expected_return * bid.asking_level >= bid.expected_return * rival.asking_level
+    if is_as_good { rival.asking_level } else { 0 }
+  })
+}
+
+proof fn ratios_are_ordered<Id: Key + Copy + Owned>(a: Bid<Id>, b: Bid<Id>, c: Bid<Id>) {
+  claim not is_better(a, c) or is_better(a, b) or is_better(b, c)
 }
