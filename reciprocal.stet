@@ -41,6 +41,9 @@ pub type Slots<Id: Key + Copy + Owned> {
   records: Map<Id, Record>,
   pub readonly trial: Trial<Id>? = none,
 }
+  claim if @trial is some(trial) {
+    @records.get(trial.peer) is some(record) and record.is_connected
+  }
 
 pub fn Slots.new(settings: Settings) -> Slots<Id> { Slots { settings, records: Map() } }
 
@@ -53,19 +56,43 @@ pub fn Slots.is_connected(self, peer: Id) -> Bool {
 
 // Makes a peer available from the next round on. One that has been here before keeps its record.
 pub fn Slots.join(edit self, peer: Id) {
+  claim @is_connected(peer) and @trial == old @trial
+  claim @keeps_other_records(old self, peer)
+  claim if (old self).record(peer) is some(before) {
+    @record(peer) is some(after) and identical(after, before.with_connection(true))
+  } else {
+    @record(peer) is some(after) and after.rounds_waited == 0 and after.expected_return() == 0
+  }
+
   @records.get_or_insert(peer, Record.new(@settings)).is_connected = true
 }
 
 // Stops making offers to a peer, ends its trial if it has one, and keeps its record. It does
 // nothing if the peer isn't connected.
 pub fn Slots.leave(edit self, peer: Id) {
-  if edit @records.get(peer) is some(record) { record.is_connected = false }
+  claim not @is_connected(peer)
+  claim @trial == if (old self).is_on_trial(peer) { none } else { old @trial }
+  claim @keeps_other_records(old self, peer)
+  claim if (old self).record(peer) is some(before) {
+    @record(peer) is some(after) and identical(after, before.with_connection(false))
+  }
+
   if @is_on_trial(peer) { @trial = none }
+  if edit @records.get(peer) is some(record) { record.is_connected = false }
 }
 
 // Adds to what a peer was given, and what it gave back, in this round. The peer needn't have an
 // offer, or still be connected. A peer with no report counts as having exchanged nothing.
 pub fn Slots.report(edit self, peer: Id, given: Units, received: Units) fails ReportError {
+  claim @trial == old @trial and @keeps_other_records(old self, peer)
+  claim if fails { identical(self, old self) }
+  claim if (old self).record(peer) is some(before)
+      and max(before.given + given, before.received + received) <= Int.max_value() {
+    succeeds and @record(peer) is some(after) and after.adds_report(before, given, received)
+  } else {
+    fails
+  }
+
   edit record = @records.get(peer) else fail :unknown_peer
   total_given = record.given.checked_add(given) else fail :total_too_large
   total_received = record.received.checked_add(received) else fail :total_too_large
@@ -125,8 +152,27 @@ fn Slots.start_trial(edit self) {
 
 // A tie goes to the peer that joined first.
 fn Slots.longest_waiting(self) -> Id? {
+  claim if result is some(peer) { @records.get(peer) is some(chosen) and chosen.is_waiting() }
+  claim every _, record in @records {
+    if record.is_waiting() {
+      result is some(peer) and @records[peer].rounds_waited >= record.rounds_waited
+    }
+  }
+
   var longest: Id? = none, most_rounds = -1
   for peer, record in @records {
+    invariant if longest is some(leader) {
+      @records.get(leader) is some(chosen)
+        and chosen.is_waiting()
+        and chosen.rounds_waited == most_rounds
+    } else {
+      most_rounds == -1
+    }
+
+    invariant every seen, other in @records {
+      _rest.has(seen) or not other.is_waiting() or other.rounds_waited <= most_rounds
+    }
+
     if record.is_waiting() and record.rounds_waited > most_rounds {
       longest = peer
       most_rounds = record.rounds_waited
@@ -143,4 +189,12 @@ fn Slots.serve_trial(edit self, saved: Positive, spare: Units) -> Offer<Id>? {
     min(record.asking_level(), if record.may_use_spare() { saved + spare } else { saved })
   if rounds_left > 1 { @trial = Trial { peer, rounds_left: rounds_left - 1 } }
   Offer { peer, amount: record.offer, is_trial: true }
+}
+
+// The claims above are written in terms of these definitions, which are never compiled.
+
+spec fn Slots.keeps_other_records(self, before: Slots<Id>, peer: Id) -> Bool {
+  every other: Id {
+    other == peer or identical(@record(other), before.record(other))
+  }
 }

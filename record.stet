@@ -58,3 +58,15 @@ internal fn Record.close_round(edit self, settings: Settings) {
 // Whether the peer was offered its asking level, and got most of it. If not, a higher level
 // wouldn't have helped. Real transfers seldom come to the exact offer, so that isn't required.
 fn Record.was_paid(self) -> Bool { @offer >= @asking.level and @given > @offer / 2 }
+
+// These definitions are for claims, and are never compiled.
+
+internal spec fn Record.with_connection(self, is_connected: Bool) -> Record {
+  Record { ..self, is_connected }
+}
+
+internal spec fn Record.adds_report(self, before: Record, given: Int, received: Int) -> Bool {
+  @given == before.given + given
+    and @received == before.received + received
+    and identical(self, Record { ..before, given: @given, received: @received })
+}
