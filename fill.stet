@@ -20,6 +20,11 @@ pub fn accept_best<Id: Key + Copy + Owned>(
   claim every bid in result { (old bids).has(bid) }
   claim if (old bids).all_distinct(bid => bid.peer) { result.all_distinct(bid => bid.peer) }
 
+  // Whatever is left is too little for any other bid.
+  claim every bid in old bids {
+    result.has(bid) or bid.asking_level + result.sum(each => each.asking_level) > budget
+  }
+
   // A bid is only passed over if it doesn't fit beside those that give back at least as much per
   // unit.
   claim every bid in old bids {

@@ -105,17 +105,77 @@ pub fn Slots.report(edit self, peer: Id, given: Units, received: Units) fails Re
 // Ends the round, learns from its reports, and returns the next round's offers. With no capacity
 // there are none, and a trial that's under way is paused.
 pub fn Slots.next_round(edit self, capacity: Units) -> List<Offer<Id>> {
-  for _, edit record in @records { record.close_round(@settings) }
+  // The offers fit in the capacity, go to connected peers, and are the ones in the records.
+  claim result.sum(offer => offer.amount) <= capacity
+  claim result.all_distinct(offer => offer.peer)
+  claim every offer in result { @is_connected(offer.peer) and @has_made(offer) }
+  claim every peer, record in @records {
+    record.offer == 0 or result.any(offer => offer.peer == peer)
+  }
+
+  // A peer that gives nothing back can only get the one trial slot.
+  claim result.count(offer => offer.is_trial) <= 1
+  claim every offer in result { offer.is_trial or @is_fair_price(offer) }
+
+  // No capacity is left idle that a peer who gives back would accept.
+  claim every _, record in @records {
+    if record.is_waiting() and record.expected_return() > 0 {
+      record.asking_level() > capacity - result.sum(offer => offer.amount)
+    }
+  }
+
+  // A trial gets each round that it's owed.
+  claim if capacity == 0 { @trial == old @trial }
+  claim if capacity > 0 and old @trial is some(trial) {
+    result.any(offer => offer.is_trial and offer.peer == trial.peer)
+      and @owes(trial.peer, trial.rounds_left - 1)
+  }
+
+  // A new trial starts if anyone is left out. It's for a full term, and nobody has waited longer.
+  claim if capacity > 0 and not result.any(offer => offer.is_trial) {
+    @trial is none and every _, record in @records { not record.is_waiting() }
+  }
+
+  claim every offer in result {
+    if offer.is_trial and old @trial is none {
+      @owes(offer.peer, @settings.trial_rounds - 1) and @has_waited_longest(offer.peer)
+    }
+  }
+
+  // Every record is kept, and has learned from the round that ended.
+  claim @settings == old @settings
+  claim every peer: Id {
+    if (old self).record(peer) is some(before) {
+      @record(peer) is some(after) and after.has_same_history(before.after_round(@settings))
+    } else {
+      @record(peer) is none
+    }
+  }
+
+  @close_round()
   if capacity == 0 { return [] }
 
   saved = percent_of(capacity, @settings.trial_percent)
   var offers = @serve_partners(capacity - saved)
+  prove offers.count(offer => offer.is_trial) == 0
   if @trial is none { @start_trial() }
   spare = capacity - saved - offers.sum(offer => offer.amount)
   if @serve_trial(saved, spare) is some(offer) { offers.push(offer) }
 
   // What the trial doesn't need may be enough for more partners.
-  offers + @serve_partners(capacity - offers.sum(offer => offer.amount))
+  prove every offer in offers { offer.is_trial or @is_fair_price(offer) }
+  prove every offer in offers {
+    if offer.is_trial and old @trial is none { @has_waited_longest(offer.peer) }
+  }
+
+  more = @serve_partners(capacity - offers.sum(offer => offer.amount))
+  prove more.count(offer => offer.is_trial) == 0
+  prove every offer in offers { offer.is_trial or @is_fair_price(offer) }
+  prove every offer in offers {
+    if offer.is_trial and old @trial is none { @has_waited_longest(offer.peer) }
+  }
+
+  offers + more
 }
 
 // The claims above are written in terms of these definitions, which are never compiled.
@@ -123,5 +183,31 @@ pub fn Slots.next_round(edit self, capacity: Units) -> List<Offer<Id>> {
 spec fn Slots.keeps_other_records(self, before: Slots<Id>, peer: Id) -> Bool {
   every other: Id {
     other == peer or identical(@record(other), before.record(other))
+  }
+}
+
+spec fn Slots.has_made(self, offer: Offer<Id>) -> Bool {
+  @record(offer.peer) is some(record) and record.offer == offer.amount
+}
+
+// Whether an offer is exactly the asking level of a peer that gives something back.
+spec fn Slots.is_fair_price(self, offer: Offer<Id>) -> Bool {
+  @record(offer.peer) is some(record)
+    and record.expected_return() > 0
+    and offer.amount == record.asking_level()
+}
+
+// Whether a peer's trial has exactly this many rounds to come.
+spec fn Slots.owes(self, peer: Id, rounds: Int) -> Bool {
+  if @trial is some(trial) {
+    trial.peer == peer and trial.rounds_left == rounds
+  } else {
+    rounds == 0
+  }
+}
+
+spec fn Slots.has_waited_longest(self, peer: Id) -> Bool {
+  @record(peer) is some(chosen) and every _, other in @records {
+    not other.is_waiting() or other.rounds_waited <= chosen.rounds_waited
   }
 }

@@ -38,6 +38,9 @@ internal fn Record.may_use_spare(self) -> Bool { @trials_since_return.count_ones
 // Learns from the round, and clears its amounts. It makes no difference whether the peer is still
 // connected, or it could escape a bad round by leaving.
 internal fn Record.close_round(edit self, settings: Settings) {
+  claim @is_connected == old @is_connected and @offer == 0
+  claim @rounds_waited == if old @offer > 0 { 0 } else { old @rounds_waited + 1 }
+
   if @offer > 0 or @received > 0 { @returns.add(@received, settings.memory_rounds) }
 
   if @received > 0 {
@@ -55,6 +58,13 @@ internal fn Record.close_round(edit self, settings: Settings) {
   @received = 0
 }
 
+// The same change as a value, which is how claims refer to it.
+internal fn Record.after_round(self, settings: Settings) -> Record {
+  var next = self
+  next.close_round(settings)
+  next
+}
+
 // Whether the peer was offered its asking level, and got most of it. If not, a higher level
 // wouldn't have helped. Real transfers seldom come to the exact offer, so that isn't required.
 fn Record.was_paid(self) -> Bool { @offer >= @asking.level and @given > @offer / 2 }
@@ -69,4 +79,9 @@ internal spec fn Record.adds_report(self, before: Record, given: Int, received: 
   @given == before.given + given
     and @received == before.received + received
     and identical(self, Record { ..before, given: @given, received: @received })
+}
+
+// Whether two records differ at most in what making an offer changes.
+internal spec fn Record.has_same_history(self, other: Record) -> Bool {
+  identical(self, Record { ..other, offer: @offer, trials_since_return: @trials_since_return })
 }

@@ -2,11 +2,59 @@
 
 part of reciprocal
 
+fn Slots.close_round(edit self) {
+  claim @settings == old @settings and @trial == old @trial
+  claim every _, record in @records { record.offer == 0 }
+  claim every peer: Id {
+    if (old self).record(peer) is some(before) {
+      @record(peer) is some(after) and identical(after, before.after_round(@settings))
+    } else {
+      @record(peer) is none
+    }
+  }
+
+  for _, edit record in @records { record.close_round(@settings) }
+}
+
 fn Slots.serve_partners(edit self, budget: Units) -> List<Offer<Id>> {
+  claim @settings == old @settings and @trial == old @trial
+  claim @only_adds(result, old self)
+  claim result.sum(offer => offer.amount) <= budget
+  claim result.all_distinct(offer => offer.peer)
+  claim every offer in result {
+    not offer.is_trial and @is_fair_price(offer) and not @is_on_trial(offer.peer)
+  }
+
+  claim every peer, record in @records {
+    if record.is_waiting() and record.expected_return() > 0 and not @is_on_trial(peer) {
+      record.asking_level() > budget - result.sum(offer => offer.amount)
+    }
+  }
+
   var offers = List<Offer<Id>>()
-  for bid in accept_best(@open_bids(), budget) {
+  accepted = accept_best(@open_bids(), budget)
+  for at, bid in accepted {
+    invariant @settings == old @settings and @trial == old @trial
+    invariant offers.size == at
+    invariant every i in 0..at {
+      offers[i]
+        == Offer { peer: accepted[i].peer, amount: accepted[i].asking_level, is_trial: false }
+    }
+
+    invariant offers.sum(offer => offer.amount) == accepted[..at].sum(each => each.asking_level)
+    invariant @only_adds(offers, old self)
+
     @records[bid.peer].offer = bid.asking_level
     offers.push(Offer { peer: bid.peer, amount: bid.asking_level, is_trial: false })
+  }
+
+  prove every peer, record in @records {
+    if record.is_waiting() {
+      not accepted.any(bid => bid.peer == peer)
+        and (old self).record(peer) is some(was)
+        and was.is_waiting()
+        and record.has_same_history(was)
+    }
   }
 
   offers
@@ -14,8 +62,23 @@ fn Slots.serve_partners(edit self, budget: Units) -> List<Offer<Id>> {
 
 // A peer on trial makes no bid, since its term has to run out before it can be a partner.
 fn Slots.open_bids(self) -> List<Bid<Id>> {
+  claim result.all_distinct(bid => bid.peer)
+  claim every bid in result { @is_open(bid) }
+  claim every peer, record in @records {
+    if record.is_waiting() and record.expected_return() > 0 and not @is_on_trial(peer) {
+      result.has(Bid {
+        peer,
+        expected_return: record.expected_return(),
+        asking_level: record.asking_level(),
+      })
+    }
+  }
+
   var bids = List<Bid<Id>>()
   for peer, record in @records {
+    invariant bids.all_distinct(bid => bid.peer)
+    invariant every bid in bids { @is_open(bid) and not _rest.has(bid.peer) }
+
     if record.is_waiting() and record.expected_return() > 0 and not @is_on_trial(peer) {
       bids.push(Bid {
         peer,
@@ -31,6 +94,17 @@ fn Slots.open_bids(self) -> List<Bid<Id>> {
 fn Slots.is_on_trial(self, peer: Id) -> Bool { @trial is some(trial) and trial.peer == peer }
 
 fn Slots.start_trial(edit self) {
+  require @trial is none
+
+  claim @settings == old @settings and @only_adds([], old self)
+  claim if @trial is some(trial) {
+    trial.rounds_left == @settings.trial_rounds
+      and @records[trial.peer].is_waiting()
+      and @has_waited_longest(trial.peer)
+  } else {
+    every _, record in @records { not record.is_waiting() }
+  }
+
   peer = @longest_waiting() else return
   @records[peer].trials_since_return += 1
   @trial = Trial { peer, rounds_left: @settings.trial_rounds }
@@ -69,10 +143,48 @@ fn Slots.longest_waiting(self) -> Id? {
 }
 
 fn Slots.serve_trial(edit self, saved: Positive, spare: Units) -> Offer<Id>? {
+  claim @settings == old @settings
+  claim if old @trial is some(trial) {
+    result is some(offer)
+      and offer.peer == trial.peer
+      and offer.is_trial
+      and offer.amount <= saved + spare
+      and @owes(trial.peer, trial.rounds_left - 1)
+      and @keeps_other_records(old self, trial.peer)
+      and @has_made(offer)
+      and @records[trial.peer].has_same_history((old @records)[trial.peer])
+  } else {
+    result is none and identical(self, old self)
+  }
+
   Trial { peer, rounds_left } = try @trial.take()
   edit record = @records[peer]
   record.offer =
     min(record.asking_level(), if record.may_use_spare() { saved + spare } else { saved })
   if rounds_left > 1 { @trial = Trial { peer, rounds_left: rounds_left - 1 } }
   Offer { peer, amount: record.offer, is_trial: true }
+}
+
+// Whether the records are as they were before, but for these offers to peers that were waiting.
+spec fn Slots.only_adds(self, offers: [Offer<Id>], before: Slots<Id>) -> Bool {
+  (every offer in offers {
+    @has_made(offer) and before.record(offer.peer) is some(was) and was.is_waiting()
+  })
+    and every peer: Id {
+      if before.record(peer) is some(was) {
+        @record(peer) is some(now)
+          and now.has_same_history(was)
+          and (now.offer == was.offer or offers.any(offer => offer.peer == peer))
+      } else {
+        @record(peer) is none
+      }
+    }
+}
+
+spec fn Slots.is_open(self, bid: Bid<Id>) -> Bool {
+  @record(bid.peer) is some(record)
+    and record.is_waiting()
+    and not @is_on_trial(bid.peer)
+    and bid.expected_return == record.expected_return()
+    and bid.asking_level == record.asking_level()
 }
