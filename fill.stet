@@ -64,7 +64,7 @@ pub fn accept_best<Id: Key + Copy + Owned>(
 }
 
 // What's spent on the accepted bids that give back at least as much per unit as this one.
-spec fn cost_of_rivals<Id: Key + Copy + Owned>(bid: Bid<Id>, accepted: [Bid<Id>]) -> Int {
+pub spec fn cost_of_rivals<Id: Key + Copy + Owned>(bid: Bid<Id>, accepted: [Bid<Id>]) -> Int {
   accepted.sum(rival => {
     is_as_good =
       rival.expected_return * bid.asking_level >= bid.expected_return * rival.asking_level

@@ -8,7 +8,7 @@ pub module
 
 part serving
 
-import ./fill { Bid, accept_best }
+import ./fill { Bid, accept_best, cost_of_rivals }
 import ./record as records
 import ./settings as options { percent_of }
 
@@ -124,6 +124,15 @@ pub fn Slots.next_round(edit self, capacity: Units) -> List<Offer<Id>> {
     }
   }
 
+  // Nor is such a peer left out unless it doesn't fit beside the trial's share and the partners
+  // that give back at least as much per unit.
+  claim every _, record in @records {
+    if record.is_waiting() and record.expected_return() > 0 {
+      record.asking_level() + @spent_on_rivals(record, result)
+        > capacity - percent_of(capacity, @settings.trial_percent)
+    }
+  }
+
   // A trial gets each round that it's owed.
   claim if capacity == 0 { @trial == old @trial }
   claim if capacity > 0 and old @trial is some(trial) {
@@ -157,6 +166,8 @@ pub fn Slots.next_round(edit self, capacity: Units) -> List<Offer<Id>> {
 
   saved = percent_of(capacity, @settings.trial_percent)
   var offers = @serve_partners(capacity - saved)
+  spec first = offers
+  spec ranked = self
   prove offers.count(offer => offer.is_trial) == 0
   if @trial is none { @start_trial() }
   spare = capacity - saved - offers.sum(offer => offer.amount)
@@ -168,11 +179,29 @@ pub fn Slots.next_round(edit self, capacity: Units) -> List<Offer<Id>> {
     if offer.is_trial and old @trial is none { @has_waited_longest(offer.peer) }
   }
 
+  prove every peer, record in @records {
+    record.offer == 0 or offers.any(offer => offer.peer == peer)
+  }
+
   more = @serve_partners(capacity - offers.sum(offer => offer.amount))
   prove more.count(offer => offer.is_trial) == 0
   prove every offer in offers { offer.is_trial or @is_fair_price(offer) }
   prove every offer in offers {
     if offer.is_trial and old @trial is none { @has_waited_longest(offer.peer) }
+  }
+
+  prove every peer, record in @records {
+    if record.is_waiting() and record.expected_return() > 0 {
+      ranked.record(peer) is some(was)
+        and was.is_waiting()
+        and record.has_same_history(was)
+        and not ranked.is_on_trial(peer)
+        and @spent_on_rivals(record, first) == ranked.spent_on_rivals(was, first)
+    }
+  }
+
+  prove every _, record in @records {
+    @spent_on_rivals(record, offers + more) >= @spent_on_rivals(record, first)
   }
 
   offers + more
@@ -195,6 +224,15 @@ spec fn Slots.is_fair_price(self, offer: Offer<Id>) -> Bool {
   @record(offer.peer) is some(record)
     and record.expected_return() > 0
     and offer.amount == record.asking_level()
+}
+
+// The total offered to partners that give back at least as much per unit as this peer.
+spec fn Slots.spent_on_rivals(self, record: Record, offers: [Offer<Id>]) -> Int {
+  offers.sum(offer => {
+    rival_return = @record(offer.peer)?.expected_return() else 0
+    is_as_good = rival_return * record.asking_level() >= record.expected_return() * offer.amount
+    if is_as_good and not offer.is_trial { offer.amount } else { 0 }
+  })
 }
 
 // Whether a peer's trial has exactly this many rounds to come.

@@ -41,6 +41,14 @@ internal fn Record.close_round(edit self, settings: Settings) {
   claim @is_connected == old @is_connected and @offer == 0
   claim @rounds_waited == if old @offer > 0 { 0 } else { old @rounds_waited + 1 }
 
+  // A peer is only expected to give something if it has, and isn't offered more for having done so.
+  claim if old @received > 0 {
+    @expected_return() > 0 and @asking_level() <= (old self).asking_level()
+  } else {
+    @asking_level() >= (old self).asking_level()
+      and ((old self).expected_return() > 0 or @expected_return() == 0)
+  }
+
   if @offer > 0 or @received > 0 { @returns.add(@received, settings.memory_rounds) }
 
   if @received > 0 {

@@ -12,6 +12,8 @@ pub fn Returns.new() -> Returns { Returns {} }
 
 // Adds a round in which the peer had an offer or gave something.
 pub fn Returns.add(edit self, received: Units, memory_rounds: Positive) {
+  claim if received > 0 { @expected > 0 } else { old @expected > 0 or @expected == 0 }
+
   // The rounds before a peer starts to give say nothing about how much it gives.
   if @expected == 0 { @recent.clear() }
 
@@ -22,6 +24,8 @@ pub fn Returns.add(edit self, received: Units, memory_rounds: Positive) {
 
 fn mean_rounded_up(amounts: [Units]) -> Units {
   require amounts.size > 0
+
+  claim (result - 1) * amounts.size < amounts.sum() <= result * amounts.size
 
   var total: i128 = 0
   for amount in amounts { total += amount }

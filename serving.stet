@@ -28,6 +28,7 @@ fn Slots.serve_partners(edit self, budget: Units) -> List<Offer<Id>> {
   claim every peer, record in @records {
     if record.is_waiting() and record.expected_return() > 0 and not @is_on_trial(peer) {
       record.asking_level() > budget - result.sum(offer => offer.amount)
+        and record.asking_level() + @spent_on_rivals(record, result) > budget
     }
   }
 
@@ -54,6 +55,19 @@ fn Slots.serve_partners(edit self, budget: Units) -> List<Offer<Id>> {
         and (old self).record(peer) is some(was)
         and was.is_waiting()
         and record.has_same_history(was)
+    }
+  }
+
+  prove every peer, record in @records {
+    if record.expected_return() > 0 {
+      @spent_on_rivals(record, offers) == cost_of_rivals(
+        Bid {
+          peer,
+          expected_return: record.expected_return(),
+          asking_level: record.asking_level(),
+        },
+        accepted,
+      )
     }
   }
 
