@@ -191,17 +191,21 @@ pub fn Slots.next_round(edit self, capacity: Units) -> List<Offer<Id>> {
   }
 
   prove every peer, record in @records {
-    if record.is_waiting() and record.expected_return() > 0 {
-      ranked.record(peer) is some(was)
-        and was.is_waiting()
-        and record.has_same_history(was)
-        and not ranked.is_on_trial(peer)
-        and @spent_on_rivals(record, first) == ranked.spent_on_rivals(was, first)
+    record.offer == 0 or (offers + more).any(offer => offer.peer == peer)
+  }
+
+  prove @has_same_history(ranked)
+  prove (offers + more)[..first.size] == first
+  prove every peer, record in @records {
+    if record.is_waiting() {
+      ranked.record(peer) is some(was) and was.is_waiting() and not ranked.is_on_trial(peer)
     }
   }
 
-  prove every _, record in @records {
-    @spent_on_rivals(record, offers + more) >= @spent_on_rivals(record, first)
+  prove every peer, record in @records {
+    @spent_on_rivals(record, offers + more) >= ranked.spent_on_rivals(ranked.records[peer], first)
+  } by {
+    later_offers_keep_rivals(self, ranked, peer, offers + more, first)
   }
 
   offers + more

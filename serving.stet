@@ -179,6 +179,17 @@ fn Slots.serve_trial(edit self, saved: Positive, spare: Units) -> Offer<Id>? {
   Offer { peer, amount: record.offer, is_trial: true }
 }
 
+// Whether the same peers are known, with the same estimates and waits.
+spec fn Slots.has_same_history(self, before: Slots<Id>) -> Bool {
+  every peer: Id {
+    if before.record(peer) is some(was) {
+      @record(peer) is some(now) and now.has_same_history(was)
+    } else {
+      @record(peer) is none
+    }
+  }
+}
+
 // Whether the records are as they were before, but for these offers to peers that were waiting.
 spec fn Slots.only_adds(self, offers: [Offer<Id>], before: Slots<Id>) -> Bool {
   (every offer in offers {
@@ -201,4 +212,28 @@ spec fn Slots.is_open(self, bid: Bid<Id>) -> Bool {
     and not @is_on_trial(bid.peer)
     and bid.expected_return == record.expected_return()
     and bid.asking_level == record.asking_level()
+}
+
+proof fn later_offers_keep_rivals<Id: Key + Copy + Owned>(
+  now: Slots<Id>,
+  before: Slots<Id>,
+  peer: Id,
+  offers: [Offer<Id>],
+  first: [Offer<Id>],
+) {
+  require now.has_same_history(before), now.records.has(peer)
+  require first.size <= offers.size, offers[..first.size] == first
+
+  claim now.spent_on_rivals(now.records[peer], offers)
+    >= before.spent_on_rivals(before.records[peer], first)
+
+  prove offers == first + offers[first.size..]
+  prove now.spent_on_rivals(now.records[peer], offers[first.size..]) >= 0
+  prove every offer in first {
+    (now.record(offer.peer)?.expected_return() else 0)
+      == (before.record(offer.peer)?.expected_return() else 0)
+  }
+
+  prove now.spent_on_rivals(now.records[peer], first)
+    == before.spent_on_rivals(before.records[peer], first)
 }
