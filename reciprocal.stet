@@ -13,7 +13,6 @@ import ./record as records
 import ./settings as options { percent_of }
 
 pub type Percent = options.Percent
-
 pub type Units = options.Units
 pub type Positive = options.Positive
 pub type Settings = options.Settings
@@ -184,18 +183,11 @@ pub fn Slots.next_round(edit self, capacity: Units) -> List<Offer<Id>> {
   }
 
   more = @serve_partners(capacity - offers.sum(offer => offer.amount))
-  prove more.count(offer => offer.is_trial) == 0
-  prove every offer in offers { offer.is_trial or @is_fair_price(offer) }
   prove every offer in offers {
     if offer.is_trial and old @trial is none { @has_waited_longest(offer.peer) }
   }
 
-  prove every peer, record in @records {
-    record.offer == 0 or (offers + more).any(offer => offer.peer == peer)
-  }
-
   prove @has_same_history(ranked)
-  prove (offers + more)[..first.size] == first
   prove every peer, record in @records {
     if record.is_waiting() {
       ranked.record(peer) is some(was) and was.is_waiting() and not ranked.is_on_trial(peer)

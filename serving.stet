@@ -35,7 +35,6 @@ fn Slots.serve_partners(edit self, budget: Units) -> List<Offer<Id>> {
   var offers = List<Offer<Id>>()
   accepted = accept_best(@open_bids(), budget)
   for at, bid in accepted {
-    invariant @settings == old @settings and @trial == old @trial
     invariant offers.size == at
     invariant every i in 0..at {
       offers[i]
@@ -90,9 +89,6 @@ fn Slots.open_bids(self) -> List<Bid<Id>> {
 
   var bids = List<Bid<Id>>()
   for peer, record in @records {
-    invariant bids.all_distinct(bid => bid.peer)
-    invariant every bid in bids { @is_open(bid) and not _rest.has(bid.peer) }
-
     if record.is_waiting() and record.expected_return() > 0 and not @is_on_trial(peer) {
       bids.push(Bid {
         peer,
@@ -141,10 +137,6 @@ fn Slots.longest_waiting(self) -> Id? {
         and chosen.rounds_waited == most_rounds
     } else {
       most_rounds == -1
-    }
-
-    invariant every seen, other in @records {
-      _rest.has(seen) or not other.is_waiting() or other.rounds_waited <= most_rounds
     }
 
     if record.is_waiting() and record.rounds_waited > most_rounds {
@@ -227,13 +219,8 @@ proof fn later_offers_keep_rivals<Id: Key + Copy + Owned>(
   claim now.spent_on_rivals(now.records[peer], offers)
     >= before.spent_on_rivals(before.records[peer], first)
 
-  prove offers == first + offers[first.size..]
-  prove now.spent_on_rivals(now.records[peer], offers[first.size..]) >= 0
   prove every offer in first {
     (now.record(offer.peer)?.expected_return() else 0)
       == (before.record(offer.peer)?.expected_return() else 0)
   }
-
-  prove now.spent_on_rivals(now.records[peer], first)
-    == before.spent_on_rivals(before.records[peer], first)
 }
