@@ -20,3 +20,19 @@
 5. My capacity goes first to the peers that give back the most per unit, and a peer that gives back
    nothing gets only trials.
 6. A steady partner is offered less, and one that stops is offered more.
+
+## Other rules that a user would notice
+- Peers with the same return per unit, or the same wait, are taken in the order that they first joined.
+- A peer on trial can't become a partner until its term is over.
+- A trial that ends because its peer left still counts as that peer's turn.
+- A trial's offer shrinks when capacity does, even below `min_offer`.
+- A peer that asks for more than the capacity less the saved share can be served only by a trial, or
+  from what a trial leaves.
+- A silent round leads toward a raise only if the peer was offered its whole asking level, and was
+  given more than half of that. It lowers the peer's return either way.
+- A peer that reciprocates a trial offer below its asking level has its level lowered to that offer
+  at once, or to `min_offer`.
+- A peer with an offer and no report counts as having given nothing, even if it has left.
+- What's given to a peer that has no offer teaches nothing about its asking level.
+- Once a peer's return has fallen to zero, its next return starts a new average.
+- Returns, cuts and raises are rounded up to whole units, so small units give finer results.
