@@ -46,7 +46,11 @@ pub type Slots<Id: Key + Copy + Owned> {
     @records.get(trial.peer) is some(record) and record.is_connected
   }
 
-pub fn Slots.new(settings: Settings) -> Slots<Id> { Slots { settings, records: Map() } }
+pub fn Slots.new(settings: Settings) -> Slots<Id> {
+  claim result.settings == settings and result.trial is none and result.records.is_empty()
+
+  Slots { settings, records: Map() }
+}
 
 // Returns what's known about a peer, even one that has left, or none if it has never joined.
 pub fn Slots.record(self, peer: Id) -> read Record? { @records.get(peer) }

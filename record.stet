@@ -27,7 +27,12 @@ pub fn Record.asking_level(self) -> Int { @asking.level }
 pub fn Record.expected_return(self) -> Int { @returns.expected }
 
 // Whether the peer could be served in this round, and isn't yet.
-internal fn Record.is_waiting(self) -> Bool { @is_connected and @offer == 0 }
+internal fn Record.is_waiting(self) -> Bool {
+  // The claims about who is left out rely on this, so no connected peer may be overlooked.
+  claim result == (@is_connected and @offer == 0)
+
+  @is_connected and @offer == 0
+}
 
 // Whether the peer's trial may go beyond the saved share, into capacity that no partner is using.
 // Never allowing that would hide a good peer that asks for more than the share, and always allowing
