@@ -79,8 +79,8 @@ and 0.2 s and 270 MB with a million.
 
 ## What's proved
 
-These hold for any settings and amounts, for every call that returns. The proofs are checked for
-`Text` identities.
+These hold for any settings and amounts, and "return" and "asking level" mean the package's
+estimates. The proofs are checked for `Text` identities.
 
 - A round's offers are whole units that add up to no more than its capacity. They go to connected
   peers, one each at most.
@@ -97,6 +97,8 @@ These hold for any settings and amounts, for every call that returns. The proofs
   partners that give back at least as much per unit, and doesn't fit in what's left idle either.
 - A peer's asking level never rises after a round in which it gave something, and never falls after
   one in which it didn't.
+- No amount from zero to the largest Int makes a call panic. The counts of a peer's rounds and trials
+  are checked at run time, and would panic at 2^56.
 
 ## What's only tested
 
@@ -105,4 +107,3 @@ These hold for any settings and amounts, for every call that returns. The proofs
 - That the search works: against simulated peers, with and without a round's lag, the offers settle
   within about one cut of the true asking level, and at least 90% of the possible return comes in.
   Other tests cover lost returns, outages and asking levels that move.
-- That no call panics.

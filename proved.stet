@@ -43,8 +43,9 @@ pub fn reconnect(edit slots: Slots<Text>, peer: Text) {
 
 // Being away when a round ends doesn't change what's learned from it.
 pub proof fn absence_hides_nothing(record: Record, settings: Settings) {
-  claim identical(
-    record.with_connection(false).after_round(settings).with_connection(true),
-    record.with_connection(true).after_round(settings),
-  )
+  claim if record.with_connection(false).after_round(settings) returns away {
+    if record.with_connection(true).after_round(settings) returns here {
+      identical(away.with_connection(true), here)
+    }
+  }
 }

@@ -8,6 +8,9 @@ pub module
 
 part serving
 
+// Amounts come from untrusted peers, so a release has to prove that none can cause a panic.
+must only panic explicitly
+
 import ./fill { Bid, accept_best, cost_of_rivals }
 import ./record as records
 import ./settings as options { percent_of }
@@ -173,10 +176,12 @@ pub fn Slots.next_round(edit self, capacity: Units) -> List<Offer<Id>> {
   spec ranked = self
   prove offers.count(offer => offer.is_trial) == 0
   if @trial is none { @start_trial() }
-  spare = capacity - saved - offers.sum(offer => offer.amount)
-  if @serve_trial(saved, spare) is some(offer) { offers.push(offer) }
+  var room = capacity - offers.sum(offer => offer.amount)
+  if @serve_trial(saved, room) is some(offer) {
+    room -= offer.amount
+    offers.push(offer)
+  }
 
-  // What the trial doesn't need may be enough for more partners.
   prove every offer in offers { offer.is_trial or @is_fair_price(offer) }
   prove every offer in offers {
     if offer.is_trial and old @trial is none { @has_waited_longest(offer.peer) }
@@ -186,7 +191,8 @@ pub fn Slots.next_round(edit self, capacity: Units) -> List<Offer<Id>> {
     record.offer == 0 or offers.any(offer => offer.peer == peer)
   }
 
-  more = @serve_partners(capacity - offers.sum(offer => offer.amount))
+  // What the trial doesn't need may be enough for more partners.
+  more = @serve_partners(room)
   prove every offer in offers {
     if offer.is_trial and old @trial is none { @has_waited_longest(offer.peer) }
   }
@@ -194,7 +200,11 @@ pub fn Slots.next_round(edit self, capacity: Units) -> List<Offer<Id>> {
   prove @has_same_history(ranked)
   prove every peer, record in @records {
     if record.is_waiting() {
-      ranked.record(peer) is some(was) and was.is_waiting() and not ranked.is_on_trial(peer)
+      ranked.record(peer) is some(was)
+        and was.is_waiting()
+        and not ranked.is_on_trial(peer)
+        and record.asking_level() == was.asking_level()
+        and record.expected_return() == was.expected_return()
     }
   }
 

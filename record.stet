@@ -11,9 +11,9 @@ pub type Record {
   internal given: Units = 0,
   internal received: Units = 0,
   // How many rounds have ended since the peer last had an offer, or else since it first joined.
-  pub readonly rounds_waited: Units = 0,
+  pub readonly rounds_waited: Size = 0,
   // How many trials the peer has begun since it last gave anything.
-  internal trials_since_return: Units = 0,
+  internal trials_since_return: Size = 0,
   asking: Asking,
   returns: Returns = Returns.new(),
 }
@@ -65,7 +65,7 @@ internal fn Record.close_round(edit self, settings: Settings) {
     @asking.note_silence(raise_percent, settings)
   }
 
-  @rounds_waited = if @offer > 0 { 0 } else { @rounds_waited + 1 }
+  if @offer > 0 { @rounds_waited = 0 } else { @rounds_waited += 1 }
   @offer = 0
   @given = 0
   @received = 0

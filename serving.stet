@@ -148,13 +148,16 @@ fn Slots.longest_waiting(self) -> Id? {
   longest
 }
 
-fn Slots.serve_trial(edit self, saved: Positive, spare: Units) -> Offer<Id>? {
+// The room is all that the partners have left, which includes the saved share.
+fn Slots.serve_trial(edit self, saved: Positive, room: Positive) -> Offer<Id>? {
+  require saved <= room
+
   claim @settings == old @settings
   claim if old @trial is some(trial) {
     result is some(offer)
       and offer.peer == trial.peer
       and offer.is_trial
-      and offer.amount <= saved + spare
+      and offer.amount <= room
       and @owes(trial.peer, trial.rounds_left - 1)
       and @keeps_other_records(old self, trial.peer)
       and @has_made(offer)
@@ -165,8 +168,7 @@ fn Slots.serve_trial(edit self, saved: Positive, spare: Units) -> Offer<Id>? {
 
   Trial { peer, rounds_left } = try @trial.take()
   edit record = @records[peer]
-  record.offer =
-    min(record.asking_level(), if record.may_use_spare() { saved + spare } else { saved })
+  record.offer = min(record.asking_level(), if record.may_use_spare() { room } else { saved })
   if rounds_left > 1 { @trial = Trial { peer, rounds_left: rounds_left - 1 } }
   Offer { peer, amount: record.offer, is_trial: true }
 }
