@@ -1,11 +1,12 @@
-// Plays rounds, written as R for a return and S for silence, and lists the level after each.
+// Plays rounds and lists the level after each. R is a return, G a gift without an offer, and S
+// silence.
 fn levels_after(rounds: Str, settings: Settings = Settings { first_offer: 100 }) -> List<Int> {
   var asking = Asking.new(settings), levels = List<Int>()
   for round in rounds.chars {
-    if round == 'R' {
-      asking.note_return(asking.level, settings)
-    } else {
-      asking.note_silence(settings.raise_percent, settings)
+    match round {
+      'R' => asking.note_return(asking.level, settings)
+      'G' => asking.note_return(0, settings)
+      else => asking.note_silence(settings.raise_percent, settings)
     }
 
     levels.push(asking.level)
@@ -24,6 +25,23 @@ test "a peer that stops is offered more and more" {
 
 test "a single silent round isn't a stop" {
   expect levels_after("SRSRSR") == [100, 100, 100, 100, 100, 90]
+}
+
+test "a gift ends a run of silent rounds, and doesn't count toward a cut" {
+  expect levels_after("SGSS") == [100, 100, 100, 120]
+  expect levels_after("RRGR") == [100, 100, 100, 90]
+}
+
+test "the settings say when cuts come, and how large they are" {
+  settings = Settings { first_offer: 100, steady_rounds: 2, lower_percent: 25 }
+  expect levels_after("RRRRRR", settings) == [100, 75, 75, 56, 56, 42]
+  expect levels_after("RSSRR", settings) == [100, 100, 120, 120, 90]
+}
+
+test "a peer that was steady at min_offer gets a raise when it stops, and not its old level" {
+  settings = Settings { first_offer: 100, min_offer: 50, steady_rounds: 1, lower_percent: 50 }
+  expect levels_after("RSS", settings) == [50, 50, 100]
+  expect levels_after("RRSS", settings) == [50, 50, 50, 60]
 }
 
 test "a refused cut is undone, and is tried again only after a rest" {

@@ -1,6 +1,9 @@
-// Makes slots in which each peer has joined and made a gift, so that it's a partner at 10 units.
-fn with_gifts(gifts: [(Str, Units)]) -> Slots<Text> {
-  var slots = Slots<Text>.new(Settings { first_offer: 10 })
+// Makes slots in which each peer has joined and made a gift, so that it's a partner.
+fn with_gifts(
+  gifts: [(Str, Units)],
+  settings: Settings = Settings { first_offer: 10 },
+) -> Slots<Text> {
+  var slots = Slots<Text>.new(settings)
   for (peer, gift) in gifts {
     slots.join(peer)
     slots.report(peer, given: 0, received: gift)
@@ -50,6 +53,20 @@ test "a steady partner is offered less, and one that stops is offered more" {
   var slots = with_gifts([("ann", 30), ("bo", 30)])
   for _ in 0..3 { _ = play(edit slots, 100, ["ann"]) }
   expect play(edit slots, 100) == "ann=9 bo=12"
+}
+
+test "the settings say when raises come, and how large they are" {
+  settings = Settings { first_offer: 10, stop_rounds: 3, raise_percent: 50 }
+  var slots = with_gifts([("ann", 30)], settings), rounds = List<Text>()
+  for _ in 0..7 { rounds.push(play(edit slots, 100)) }
+  expect rounds == ["ann=10", "ann=10", "ann=10", "ann=15", "ann=15", "ann=15", "ann=23"]
+}
+
+test "a partner that's silent for memory_rounds gets only trials" {
+  memory_rounds = each(1, 3, 12)
+  var slots = with_gifts([("ann", 30)], Settings { first_offer: 10, memory_rounds })
+  for _ in 0..memory_rounds { expect not play(edit slots, 1000).ends_with("?") }
+  for _ in 0..20 { expect play(edit slots, 1000).ends_with("?") }
 }
 
 test "a partner isn't offered more when most of its offer never reached it" {
