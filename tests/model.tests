@@ -1,114 +1,173 @@
-// Compares the offers with those of a plain model. The model keeps its own account of who is
-// connected, who has waited and who is on trial, and takes only the two estimates from the package.
+// Compares the package with a plain model, which is given the same calls and takes nothing from it.
+// Every offer, estimate and wait has to match exactly.
 
 import random
-import reciprocal { Offer, Settings, Slots, Units }
+import reciprocal { Offer, Settings, Slots, Trial, Units }
+import ./learner { Learner, Round, share }
 
 type Name = ann | bo | cy | di | ed
 
-type Step = join(Name) | leave(Name) | report(Name, u8, u8) | round(u8)
+type Peer {
+  learner: Learner,
+  is_connected: Bool = true,
+  this_round: Round = Round {},
+  // The first round in which the peer went without an offer, counting the one that it joined in.
+  waiting_since: Int,
+  trials_since_return: Int = 0,
+}
 
 type Model {
-  joined: List<Name> = [],
-  connected: Set<Name> = Set(),
+  settings: Settings,
+  // In the order that they first joined.
+  peers: Map<Name, Peer> = Map(),
   round: Int = 0,
-  // The first round in which each peer went without an offer, counting the one that it joined in.
-  waiting_since: Map<Name, Int> = Map(),
-  // Holds the peer on trial, once for each round that it's owed.
-  trial_queue: List<Name> = [],
+  trial: Trial<Name>? = none,
 }
 
 fn Model.join(edit self, name: Name) {
-  @connected.add(name)
-  if @joined.has(name) { return }
-  @joined.push(name)
-  @waiting_since[name] = @round
+  newcomer = Peer { learner: Learner.new(@settings), waiting_since: @round }
+  @peers.get_or_insert(name, newcomer).is_connected = true
 }
 
 fn Model.leave(edit self, name: Name) {
-  @connected.swap_remove(name)
-  @trial_queue.retain(other => other != name)
+  if @peers.has(name) { @peers[name].is_connected = false }
+  if @trial?.peer == name { @trial = none }
 }
 
-fn Model.unserved(self, offers: [Offer<Name>]) -> List<Name> {
-  @joined.filter(name => @connected.has(name) and not offers.any(offer => offer.peer == name))
+fn Model.next_round(edit self, capacity: Int) -> List<Offer<Name>> {
+  @round += 1
+  for _, edit peer in @peers {
+    peer.learner.learn(peer.this_round)
+    if peer.this_round.received > 0 { peer.trials_since_return = 0 }
+    peer.this_round = Round {}
+  }
+
+  var offers = List<Offer<Name>>()
+  if capacity == 0 { return offers }
+
+  saved = share(capacity, @settings.trial_percent)
+  @add_partners(edit offers, capacity - saved)
+  @add_trial(edit offers, saved, capacity)
+  @add_partners(edit offers, capacity)
+  for offer in offers {
+    @peers[offer.peer].this_round.offer = offer.amount
+    @peers[offer.peer].waiting_since = @round + 1
+  }
+
+  offers
 }
 
 // Keeps adding the best partner that fits, until the offers can't grow without passing the limit.
-fn Model.add_partners(self, edit offers: List<Offer<Name>>, limit: Int, slots: Slots<Name>) {
+fn Model.add_partners(self, edit offers: List<Offer<Name>>, limit: Int) {
   loop {
     left = limit - offers.sum(offer => offer.amount)
     fitting = @unserved(offers).filter(name => {
-      not @trial_queue.has(name) and return_of(slots, name) > 0 and level_of(slots, name) <= left
+      @trial?.peer != name and @return_of(name) > 0 and @level_of(name) <= left
     })
 
-    best =
-      fitting.min_by(name => F64(level_of(slots, name)) / F64(return_of(slots, name))) else return
-    offers.push(Offer { peer: best, amount: level_of(slots, best), is_trial: false })
+    best = fitting.first_where(name => not fitting.any(other => @beats(other, name))) else return
+    offers.push(Offer { peer: best, amount: @level_of(best), is_trial: false })
   }
 }
 
-fn Model.check_round(edit self, actual: [Offer<Name>], capacity: Int, slots: Slots<Name>) {
-  @round += 1
-  var offers = List<Offer<Name>>()
-  if capacity > 0 {
-    saved = (capacity * slots.settings.trial_percent + 99) / 100
-    @add_partners(edit offers, capacity - saved, slots)
-    if @trial_queue.is_empty()
-        and @unserved(offers).min_by(name => @waiting_since[name]) is some(next) {
-      @trial_queue = List.filled(slots.settings.trial_rounds, next)
-    }
-
-    if @trial_queue.pop() is some(peer) {
-      // A trial gets its asking level, or else the saved share, or else all that's left.
-      amount = actual.first_where(offer => offer.is_trial)?.amount else panic("no trial")
-      left = capacity - offers.sum(offer => offer.amount)
-      expect [saved, left].any(room => amount == min(level_of(slots, peer), room))
-      offers.push(Offer { peer, amount, is_trial: true })
-    }
-
-    @add_partners(edit offers, capacity, slots)
+fn Model.add_trial(edit self, edit offers: List<Offer<Name>>, saved: Int, capacity: Int) {
+  if @trial is none and @unserved(offers).min_by(name => @peers[name].waiting_since) is some(next) {
+    @trial = Trial { peer: next, rounds_left: @settings.trial_rounds }
+    @peers[next].trials_since_return += 1
   }
 
-  expect actual == offers
-  expect actual.sum(offer => offer.amount) <= capacity
-  for offer in offers { @waiting_since[offer.peer] = @round + 1 }
+  Trial { peer, rounds_left } = @trial else return
+  @trial = if rounds_left == 1 { none } else { Trial { peer, rounds_left: rounds_left - 1 } }
+
+  // The count is 0 if the peer has given something during this trial.
+  count = @peers[peer].trials_since_return
+  may_use_spare = [0, 1, 2, 4, 8, 16, 32, 64, 128, 256, 512].has(count)
+  limit = if may_use_spare { capacity - offers.sum(offer => offer.amount) } else { saved }
+  offers.push(Offer { peer, amount: min(@level_of(peer), limit), is_trial: true })
 }
 
-fn level_of(slots: Slots<Name>, name: Name) -> Int {
-  slots.record(name)?.asking_level() else panic("a record was lost")
+fn Model.unserved(self, offers: [Offer<Name>]) -> List<Name> {
+  @peers.keys().filter(name => {
+    @peers[name].is_connected and not offers.any(offer => offer.peer == name)
+  })
 }
 
-fn return_of(slots: Slots<Name>, name: Name) -> Int {
-  slots.record(name)?.expected_return() else panic("a record was lost")
+fn Model.beats(self, a: Name, b: Name) -> Bool {
+  i128(@return_of(a)) * @level_of(b) > i128(@return_of(b)) * @level_of(a)
 }
+
+fn Model.level_of(self, name: Name) -> Int { @peers[name].learner.level }
+
+fn Model.return_of(self, name: Name) -> Int { @peers[name].learner.expected_return() }
+
+// Makes each call on both the package and the model, and compares all that a caller can see.
+type Both { slots: Slots<Name>, model: Model }
+
+fn Both.new(settings: Settings) -> Both {
+  Both { slots: Slots<Name>.new(settings), model: Model { settings } }
+}
+
+fn Both.join(edit self, name: Name) {
+  @slots.join(name)
+  @model.join(name)
+  @expect_same_state()
+}
+
+fn Both.leave(edit self, name: Name) {
+  @slots.leave(name)
+  @model.leave(name)
+  @expect_same_state()
+}
+
+fn Both.report(edit self, name: Name, given: Units, received: Units) {
+  if edit @model.peers.get(name) is some(peer) {
+    @slots.report(name, given, received)
+    peer.this_round.given += given
+    peer.this_round.received += received
+  } else {
+    expect @slots.report(name, given, received) fails :unknown_peer
+  }
+
+  @expect_same_state()
+}
+
+fn Both.next_round(edit self, capacity: Units) -> List<Offer<Name>> {
+  offers = @slots.next_round(capacity)
+  expect offers == @model.next_round(capacity)
+  expect offers.sum(offer => offer.amount) <= capacity
+  @expect_same_state()
+  offers
+}
+
+fn Both.expect_same_state(self) {
+  expect @slots.settings == @model.settings and @slots.trial == @model.trial
+  for name in Name.all {
+    expect (@slots.record(name) is not none) == @model.peers.has(name)
+  }
+
+  for name, peer in @model.peers {
+    record = @slots.record(name) else panic("a record was lost")
+    expect @slots.is_connected(name) == peer.is_connected
+    expect record.asking_level() == @model.level_of(name)
+    expect record.expected_return() == @model.return_of(name)
+
+    // A record only learns of an offer when its round ends.
+    if peer.this_round.offer == 0 {
+      expect record.rounds_waited == @model.round - peer.waiting_since
+    }
+  }
+}
+
+type Step = join(Name) | leave(Name) | report(Name, u8, u8) | round(u8)
 
 fn compare(settings: Settings, steps: [Step]) {
-  var slots = Slots<Name>.new(settings), model = Model {}
+  var both = Both.new(settings)
   for step in steps {
     match step {
-      :join(name) => {
-        before = copy slots.record(name)
-        slots.join(name)
-        model.join(name)
-        if before is some(record) {
-          expect level_of(slots, name) == record.asking_level()
-          expect return_of(slots, name) == record.expected_return()
-        }
-      }
-      :leave(name) => {
-        slots.leave(name)
-        model.leave(name)
-      }
-      :report(name, given, received) => if model.joined.has(name) {
-        slots.report(name, given, received)
-      } else {
-        expect slots.report(name, given, received) fails :unknown_peer
-      }
-      :round(capacity) => {
-        offers = slots.next_round(capacity)
-        model.check_round(offers, capacity, slots)
-      }
+      :join(name) => both.join(name)
+      :leave(name) => both.leave(name)
+      :report(name, given, received) => both.report(name, given, received)
+      :round(capacity) => _ = both.next_round(capacity)
     }
   }
 }
@@ -134,6 +193,61 @@ test "the offers match the model's in long runs" (seed: u32, trial_rounds: Few, 
   }
 
   compare(Settings { first_offer: first_offer * 3, trial_rounds, stop_rounds: 1 }, steps)
+}
+
+// Draws every setting, and keeps the counts small enough for a run to pass them many times.
+fn random_settings(edit rng: random.Rng) -> Settings {
+  min_offer = 1 + rng.below(12)
+  Settings {
+    first_offer: min_offer + rng.below(30),
+    min_offer,
+    trial_percent: 1 + rng.below(100),
+    trial_rounds: 1 + rng.below(5),
+    steady_rounds: 1 + rng.below(5),
+    lower_percent: 1 + rng.below(100),
+    stop_rounds: 1 + rng.below(4),
+    raise_percent: 1 + rng.below(100),
+    retest_rounds: 1 + rng.below(12),
+    memory_rounds: 1 + rng.below(12),
+  }
+}
+
+// Random reports seldom make a peer steady, so these peers answer their offers. Now and then one
+// changes its price, comes or goes, makes a gift, or is given only part of its offer.
+test "the learning matches the model's for peers that react" (seed: u32) {
+  var rng = random.new(seed), both = Both.new(random_settings(edit rng))
+  var prices = List.filled_by(5, _ => rng.below(40))
+  for name in Name.all { both.join(name) }
+  for _ in 0..200 {
+    for offer in both.next_round(if rng.below(20) == 0 { 0 } else { rng.below(200) }) {
+      given = if rng.below(8) == 0 { rng.below(offer.amount) } else { offer.amount }
+      received = if given >= prices[Int(offer.peer)] { 1 + rng.below(50) } else { 0 }
+      both.report(offer.peer, given, received)
+    }
+
+    name = Name.all[rng.below(5)]
+    match rng.below(16) {
+      0 => prices[Int(name)] = rng.below(40)
+      1 => prices[Int(name)] = Int.max_value()
+      2 => both.leave(name)
+      3..=7 => both.join(name)
+      8..=10 => both.report(name, given: 0, received: 1 + rng.below(50))
+      else => {}
+    }
+  }
+}
+
+test "any settings and amounts match the model's" (
+  settings: Settings,
+  rounds: List<(Units, [Units; 5])>,
+) {
+  var both = Both.new(settings)
+  for name in Name.all { both.join(name) }
+  for (capacity, returns) in rounds {
+    for offer in both.next_round(capacity) {
+      both.report(offer.peer, given: offer.amount, received: returns[Int(offer.peer)])
+    }
+  }
 }
 
 test "any settings and amounts stay within capacity" (

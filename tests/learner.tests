@@ -1,0 +1,80 @@
+// A plain model of what's learned about one peer, written from README.md and NOTES.md. It shares no
+// code with the package, keeps every return, and does its arithmetic in i128s.
+
+import reciprocal { Settings }
+
+// What a peer was offered, was given and gave back in one round.
+pub data Round { offer: Int = 0, given: Int = 0, received: Int = 0 }
+
+type Move = start | cut(Int) | undo | raise
+
+pub type Learner {
+  settings: Settings,
+  pub readonly level: Int,
+  // What the peer gave in each round with us, from when it last started to give.
+  returns: List<Int> = [],
+  // A cut holds the level that it replaced.
+  last_move: Move = :start,
+  returns_since_move: Int = 0,
+  silences_in_a_row: Int = 0,
+}
+
+pub fn Learner.new(settings: Settings) -> Learner {
+  Learner { settings, level: settings.first_offer }
+}
+
+pub fn Learner.expected_return(self) -> Int {
+  latest = @returns.last_items(min(@settings.memory_rounds, @returns.size))
+  var total: i128 = 0
+  for amount in latest { total += amount }
+  if total == 0 { 0 } else { Int((total - 1) / latest.size + 1) }
+}
+
+pub fn Learner.learn(edit self, round: Round) {
+  if round.offer == 0 and round.received == 0 { return }
+
+  if @expected_return() == 0 { @returns = [] }
+  @returns.push(round.received)
+
+  if round.received > 0 {
+    @silences_in_a_row = 0
+    if round.offer > 0 { @count_return(round.offer) }
+  } else if round.offer == @level and i128(round.given) * 2 > round.offer {
+    @count_silence()
+  }
+}
+
+fn Learner.count_return(edit self, offer: Int) {
+  @returns_since_move += 1
+  needed = if @last_move is :undo { @settings.retest_rounds } else { @settings.steady_rounds }
+  if offer == @level and @returns_since_move < needed { return }
+
+  wanted = if offer < @level { offer } else { @level - share(@level, @settings.lower_percent) }
+  if @level == @settings.min_offer {
+    @move(:start, @level)
+  } else {
+    @move(:cut(@level), max(wanted, @settings.min_offer))
+  }
+}
+
+fn Learner.count_silence(edit self) {
+  @silences_in_a_row += 1
+  if @silences_in_a_row < @settings.stop_rounds { return }
+
+  @silences_in_a_row = 0
+  if @last_move is :cut(level_before) {
+    @move(:undo, level_before)
+  } else {
+    step = if @expected_return() == 0 { @level } else { share(@level, @settings.raise_percent) }
+    @move(:raise, Int(min(i128(@level) + step, i128(Int.max_value()))))
+  }
+}
+
+fn Learner.move(edit self, move: Move, level: Int) {
+  @last_move = move
+  @level = level
+  @returns_since_move = 0
+}
+
+// A percentage of an amount, rounded up.
+pub fn share(amount: Int, percent: Int) -> Int { Int((i128(amount) * percent + 99) / 100) }
