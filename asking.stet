@@ -15,6 +15,9 @@ pub type Asking {
   claim if @level_before_cut is some(before) { before > @level }
 
 pub fn Asking.new(settings: Settings) -> Asking {
+  claim result.starts_at(settings.first_offer, settings.steady_rounds)
+    and result.level_before_cut is none
+
   Asking { level: settings.first_offer, rounds_until_cut: settings.steady_rounds }
 }
 
@@ -26,6 +29,8 @@ pub fn Asking.note_return(edit self, offer: Units, settings: Settings) {
   claim if offer > 0 and old @rounds_until_cut == 1 and old @level > settings.min_offer {
     @level < old @level
   }
+
+  claim @follows_return(old self, offer, settings)
 
   @silent_rounds = 0
   if offer == 0 { return }
@@ -59,6 +64,8 @@ pub fn Asking.note_silence(edit self, raise_percent: Percent, settings: Settings
     @level == old @level and @silent_rounds == old @silent_rounds + 1
   }
 
+  claim @follows_silence(old self, raise_percent, settings)
+
   if @silent_rounds < settings.stop_rounds - 1 {
     @silent_rounds += 1
     return
@@ -73,4 +80,55 @@ pub fn Asking.note_silence(edit self, raise_percent: Percent, settings: Settings
     @level = @level.saturating_add(percent_of(@level, raise_percent))
     @rounds_until_cut = settings.steady_rounds
   }
+}
+
+// These definitions are for claims, and are never compiled.
+
+// Whether this is exactly what a round with a return should lead to.
+pub spec fn Asking.follows_return(self, before: Asking, offer: Int, settings: Settings) -> Bool {
+  is_counted = offer > 0
+  is_cut_due = is_counted and (offer < before.level or before.rounds_until_cut == 1)
+  if is_cut_due {
+    // The part that's kept is rounded down, since the cut is rounded up.
+    wanted = if offer < before.level {
+      offer
+    } else {
+      before.level * (100 - settings.lower_percent) / 100
+    }
+
+    @starts_at(min(max(wanted, settings.min_offer), before.level), settings.steady_rounds)
+      and if @level < before.level {
+        @level_before_cut == before.level
+      } else {
+        @level_before_cut is none
+      }
+  } else {
+    @level == before.level
+      and @level_before_cut == before.level_before_cut
+      and @rounds_until_cut == before.rounds_until_cut - Int(is_counted)
+      and @silent_rounds == 0
+  }
+}
+
+// Whether this is exactly what a round that was paid for and silent should lead to.
+pub spec fn Asking.follows_silence(
+  self,
+  before: Asking,
+  raise_percent: Int,
+  settings: Settings,
+) -> Bool {
+  if before.silent_rounds + 1 < settings.stop_rounds {
+    @silent_rounds == before.silent_rounds + 1
+      and self == Asking { ..before, silent_rounds: @silent_rounds }
+  } else if before.level_before_cut is some(level) {
+    @starts_at(level, settings.retest_rounds) and @level_before_cut is none
+  } else {
+    raised = (before.level * (100 + raise_percent) + 99) / 100
+    @starts_at(min(raised, Int.max_value()), settings.steady_rounds) and @level_before_cut is none
+  }
+}
+
+// Whether the peer has a fresh start at a level, which is cut after this many returns.
+spec fn Asking.starts_at(self, level: Int, rounds_until_cut: Int) -> Bool {
+  @level == level and @rounds_until_cut == rounds_until_cut and @silent_rounds == 0
 }

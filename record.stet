@@ -21,10 +21,18 @@ pub type Record {
 internal fn Record.new(settings: Settings) -> Record { Record { asking: Asking.new(settings) } }
 
 // The estimate of the least offer that the peer will reciprocate.
-pub fn Record.asking_level(self) -> Int { @asking.level }
+pub fn Record.asking_level(self) -> Int {
+  claim result == @asking.level
+
+  @asking.level
+}
 
 // The estimate of how much the peer gives back in a round.
-pub fn Record.expected_return(self) -> Int { @returns.expected }
+pub fn Record.expected_return(self) -> Int {
+  claim result == @returns.expected
+
+  @returns.expected
+}
 
 // Whether the peer could be served in this round, and isn't yet.
 internal fn Record.is_waiting(self) -> Bool {
@@ -52,6 +60,25 @@ internal fn Record.close_round(edit self, settings: Settings) {
   } else {
     @asking_level() >= (old self).asking_level()
       and ((old self).expected_return() > 0 or @expected_return() == 0)
+  }
+
+  // Exactly what's learned, by the caller's settings.
+  claim @given == 0 and @received == 0
+  claim @trials_since_return == if old @received > 0 { 0 } else { old @trials_since_return }
+  claim if old @offer == 0 and old @received == 0 {
+    @returns == old @returns
+  } else if (old @returns).fits(settings.memory_rounds) {
+    @returns.follows(old @returns, old @received, settings.memory_rounds)
+  }
+
+  claim if old @received > 0 {
+    @asking.follows_return(old @asking, old @offer, settings)
+  } else if old @offer < (old self).asking_level() or 2 * old @given <= old @offer {
+    @asking == old @asking
+  } else if @expected_return() > 0 {
+    @asking.follows_silence(old @asking, settings.raise_percent, settings)
+  } else {
+    @asking.follows_silence(old @asking, 100, settings)
   }
 
   if @offer > 0 or @received > 0 { @returns.add(@received, settings.memory_rounds) }
