@@ -15,8 +15,7 @@ pub type Asking {
   claim if @level_before_cut is some(before) { before > @level }
 
 pub fn Asking.new(settings: Settings) -> Asking {
-  claim result.starts_at(settings.first_offer, settings.steady_rounds)
-    and result.level_before_cut is none
+  claim result.is_new(settings)
 
   Asking { level: settings.first_offer, rounds_until_cut: settings.steady_rounds }
 }
@@ -84,6 +83,10 @@ pub fn Asking.note_silence(edit self, raise_percent: Percent, settings: Settings
 
 // These definitions are for claims, and are never compiled.
 
+pub spec fn Asking.is_new(self, settings: Settings) -> Bool {
+  @starts_at(settings.first_offer, settings.steady_rounds) and @level_before_cut is none
+}
+
 // Whether this is exactly what a round with a return should lead to.
 pub spec fn Asking.follows_return(self, before: Asking, offer: Int, settings: Settings) -> Bool {
   is_counted = offer > 0
@@ -126,6 +129,13 @@ pub spec fn Asking.follows_silence(
     raised = (before.level * (100 + raise_percent) + 99) / 100
     @starts_at(min(raised, Int.max_value()), settings.steady_rounds) and @level_before_cut is none
   }
+}
+
+// Whether the level is at least min_offer, and neither a cut nor a raise is overdue.
+pub spec fn Asking.obeys(self, settings: Settings) -> Bool {
+  @level >= settings.min_offer
+    and @rounds_until_cut <= max(settings.steady_rounds, settings.retest_rounds)
+    and @silent_rounds < settings.stop_rounds
 }
 
 // Whether the peer has a fresh start at a level, which is cut after this many returns.

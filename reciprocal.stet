@@ -49,6 +49,10 @@ pub type Slots<Id: Key + Copy + Owned> {
     @records.get(trial.peer) is some(record) and record.is_connected
   }
 
+  // No asking level is below min_offer, no offer is above its peer's level, and no record has let
+  // a count of rounds run past its setting.
+  claim every _, record in @records { record.obeys(@settings) }
+
 pub fn Slots.new(settings: Settings) -> Slots<Id> {
   claim result.settings == settings and result.trial is none and result.records.is_empty()
 
@@ -65,11 +69,11 @@ pub fn Slots.is_connected(self, peer: Id) -> Bool {
 // Makes a peer available from the next round on. One that has been here before keeps its record.
 pub fn Slots.join(edit self, peer: Id) {
   claim @is_connected(peer) and @trial == old @trial
-  claim @keeps_other_records(old self, peer)
+  claim @keeps_all_but(old self, peer)
   claim if (old self).record(peer) is some(before) {
     @record(peer) is some(after) and identical(after, before.with_connection(true))
   } else {
-    @record(peer) is some(after) and after.rounds_waited == 0 and after.expected_return() == 0
+    @record(peer) is some(after) and after.is_new(@settings)
   }
 
   @records.get_or_insert(peer, Record.new(@settings)).is_connected = true
@@ -80,9 +84,11 @@ pub fn Slots.join(edit self, peer: Id) {
 pub fn Slots.leave(edit self, peer: Id) {
   claim not @is_connected(peer)
   claim @trial == if (old self).is_on_trial(peer) { none } else { old @trial }
-  claim @keeps_other_records(old self, peer)
+  claim @keeps_all_but(old self, peer)
   claim if (old self).record(peer) is some(before) {
     @record(peer) is some(after) and identical(after, before.with_connection(false))
+  } else {
+    @record(peer) is none
   }
 
   if @is_on_trial(peer) { @trial = none }
@@ -92,7 +98,7 @@ pub fn Slots.leave(edit self, peer: Id) {
 // Adds to what a peer was given, and what it gave back, in this round. The peer needn't have an
 // offer, or still be connected. A peer with no report counts as having exchanged nothing.
 pub fn Slots.report(edit self, peer: Id, given: Units, received: Units) fails ReportError {
-  claim @trial == old @trial and @keeps_other_records(old self, peer)
+  claim @trial == old @trial and @keeps_all_but(old self, peer)
   claim if fails { identical(self, old self) }
   claim if (old self).record(peer) is some(before)
       and max(before.given + given, before.received + received) <= Int.max_value() {
@@ -219,8 +225,9 @@ pub fn Slots.next_round(edit self, capacity: Units) -> List<Offer<Id>> {
 
 // The claims above are written in terms of these definitions, which are never compiled.
 
-spec fn Slots.keeps_other_records(self, before: Slots<Id>, peer: Id) -> Bool {
-  every other: Id {
+// Whether the settings are as they were, and so is every record but this peer's.
+spec fn Slots.keeps_all_but(self, before: Slots<Id>, peer: Id) -> Bool {
+  @settings == before.settings and every other: Id {
     other == peer or identical(@record(other), before.record(other))
   }
 }

@@ -62,6 +62,8 @@ internal fn Record.close_round(edit self, settings: Settings) {
       and ((old self).expected_return() > 0 or @expected_return() == 0)
   }
 
+  claim if (old self).obeys(settings) { @obeys(settings) }
+
   // Exactly what's learned, by the caller's settings.
   claim @given == 0 and @received == 0
   claim @trials_since_return == if old @received > 0 { 0 } else { old @trials_since_return }
@@ -110,6 +112,18 @@ internal fn Record.after_round(self, settings: Settings) -> Record {
 fn Record.was_paid(self) -> Bool { @offer >= @asking.level and @given > @offer / 2 }
 
 // These definitions are for claims, and are never compiled.
+
+// Whether this is the record of a peer that has done nothing but join.
+internal spec fn Record.is_new(self, settings: Settings) -> Bool {
+  @asking.is_new(settings)
+    and @expected_return() == 0
+    and @offer == @given == @received == 0
+    and @rounds_waited == @trials_since_return == 0
+}
+
+internal spec fn Record.obeys(self, settings: Settings) -> Bool {
+  @asking.obeys(settings) and @returns.fits(settings.memory_rounds) and @offer <= @asking_level()
+}
 
 internal spec fn Record.with_connection(self, is_connected: Bool) -> Record {
   Record { ..self, is_connected }

@@ -159,7 +159,7 @@ fn Slots.serve_trial(edit self, saved: Positive, room: Positive) -> Offer<Id>? {
       and offer.is_trial
       and offer.amount <= room
       and @owes(trial.peer, trial.rounds_left - 1)
-      and @keeps_other_records(old self, trial.peer)
+      and @keeps_all_but(old self, trial.peer)
       and @has_made(offer)
       and @records[trial.peer].has_same_history((old @records)[trial.peer])
   } else {
