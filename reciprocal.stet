@@ -152,6 +152,14 @@ pub fn Slots.next_round(edit self, capacity: Units) -> List<Offer<Id>> {
       and @owes(trial.peer, trial.rounds_left - 1)
   }
 
+  // A trial is never starved: it's offered the peer's asking level, or at least the saved share.
+  // It only goes beyond that share in a spare turn, and then leaves nothing idle that it could use.
+  claim every offer in result {
+    if offer.is_trial {
+      @is_trial_price(offer, capacity, result.sum(each => each.amount))
+    }
+  }
+
   // A new trial starts if anyone is left out. It's for a full term, and nobody has waited longer.
   claim if capacity > 0 and not result.any(offer => offer.is_trial) {
     @trial is none and every _, record in @records { not record.is_waiting() }
@@ -161,6 +169,14 @@ pub fn Slots.next_round(edit self, capacity: Units) -> List<Offer<Id>> {
     if offer.is_trial and old @trial is none {
       @owes(offer.peer, @settings.trial_rounds - 1) and @has_waited_longest(offer.peer)
     }
+  }
+
+  // Each trial is counted once, when it begins, and the count starts again when its peer gives.
+  claim every peer, record in @records {
+    is_beginning = old @trial is none and result.any(offer => offer.is_trial and offer.peer == peer)
+    (old self).record(peer) is some(before)
+      and record.trials_since_return
+        == (if before.received > 0 { 0 } else { before.trials_since_return }) + Int(is_beginning)
   }
 
   // Every record is kept, and has learned from the round that ended.
@@ -176,12 +192,16 @@ pub fn Slots.next_round(edit self, capacity: Units) -> List<Offer<Id>> {
   @close_round()
   if capacity == 0 { return [] }
 
+  spec closed = self
   saved = percent_of(capacity, @settings.trial_percent)
+  prove saved == (capacity * @settings.trial_percent + 99) / 100
   var offers = @serve_partners(capacity - saved)
   spec first = offers
   spec ranked = self
   prove offers.count(offer => offer.is_trial) == 0
   if @trial is none { @start_trial() }
+  spec newcomer = if old @trial is none { @trial?.peer } else { none }
+  prove @counts_trial(newcomer, closed)
   var room = capacity - offers.sum(offer => offer.amount)
   if @serve_trial(saved, room) is some(offer) {
     room -= offer.amount
@@ -197,10 +217,22 @@ pub fn Slots.next_round(edit self, capacity: Units) -> List<Offer<Id>> {
     record.offer == 0 or offers.any(offer => offer.peer == peer)
   }
 
+  prove @counts_trial(newcomer, closed)
+  prove every offer in offers {
+    if offer.is_trial { @is_trial_price(offer, capacity, capacity - room) }
+  }
+
   // What the trial doesn't need may be enough for more partners.
   more = @serve_partners(room)
   prove every offer in offers {
     if offer.is_trial and old @trial is none { @has_waited_longest(offer.peer) }
+  }
+
+  prove @counts_trial(newcomer, closed)
+  spec total = (offers + more).sum(offer => offer.amount)
+  prove capacity - room <= total <= capacity
+  prove every offer in offers {
+    if offer.is_trial { @is_trial_price(offer, capacity, total) }
   }
 
   prove @has_same_history(ranked)
@@ -241,6 +273,18 @@ spec fn Slots.is_fair_price(self, offer: Offer<Id>) -> Bool {
   @record(offer.peer) is some(record)
     and record.expected_return() > 0
     and offer.amount == record.asking_level()
+}
+
+// Whether a trial's amount is right, in a round whose offers add up to this total.
+spec fn Slots.is_trial_price(self, offer: Offer<Id>, capacity: Int, total: Int) -> Bool {
+  record = @record(offer.peer) else return false
+  level = record.asking_level()
+  share = (capacity * @settings.trial_percent + 99) / 100
+  if record.has_spare_turn() {
+    offer.amount == level or (share <= offer.amount < level and total == capacity)
+  } else {
+    offer.amount == min(level, share)
+  }
 }
 
 // The total offered to partners that give back at least as much per unit as this peer.

@@ -46,7 +46,11 @@ internal fn Record.is_waiting(self) -> Bool {
 // Never allowing that would hide a good peer that asks for more than the share, and always allowing
 // it would feed free riders. So it's allowed in the first trial since the peer last gave anything,
 // and then in the 2nd, the 4th, the 8th and so on.
-internal fn Record.may_use_spare(self) -> Bool { @trials_since_return.count_ones() <= 1 }
+internal fn Record.may_use_spare(self) -> Bool {
+  claim result == @has_spare_turn()
+
+  @trials_since_return.count_ones() <= 1
+}
 
 // Learns from the round, and clears its amounts. It makes no difference whether the peer is still
 // connected, or it could escape a bad round by leaving.
@@ -123,6 +127,12 @@ internal spec fn Record.is_new(self, settings: Settings) -> Bool {
 
 internal spec fn Record.obeys(self, settings: Settings) -> Bool {
   @asking.obeys(settings) and @returns.fits(settings.memory_rounds) and @offer <= @asking_level()
+}
+
+// Whether the peer has given something during this trial, or it's the 1st, 2nd, 4th and so on.
+internal spec fn Record.has_spare_turn(self) -> Bool {
+  opaque
+  @trials_since_return == 0 or any power in 0..57 { @trials_since_return == 1 << power }
 }
 
 internal spec fn Record.with_connection(self, is_connected: Bool) -> Record {

@@ -5,6 +5,12 @@ part of reciprocal
 fn Slots.close_round(edit self) {
   claim @settings == old @settings and @trial == old @trial
   claim every _, record in @records { record.offer == 0 }
+  claim every peer, record in @records {
+    (old self).record(peer) is some(before)
+      and record.trials_since_return
+        == if before.received > 0 { 0 } else { before.trials_since_return }
+  }
+
   claim every peer: Id {
     if (old self).record(peer) is some(before) {
       @record(peer) is some(after) and identical(after, before.after_round(@settings))
@@ -18,7 +24,7 @@ fn Slots.close_round(edit self) {
 
 fn Slots.serve_partners(edit self, budget: Units) -> List<Offer<Id>> {
   claim @settings == old @settings and @trial == old @trial
-  claim @only_adds(result, old self)
+  claim @only_adds(result, old self) and @counts_trial(none, old self)
   claim result.sum(offer => offer.amount) <= budget
   claim result.all_distinct(offer => offer.peer)
   claim every offer in result {
@@ -42,7 +48,7 @@ fn Slots.serve_partners(edit self, budget: Units) -> List<Offer<Id>> {
     }
 
     invariant offers.sum(offer => offer.amount) == accepted[..at].sum(each => each.asking_level)
-    invariant @only_adds(offers, old self)
+    invariant @only_adds(offers, old self) and @counts_trial(none, old self)
 
     @records[bid.peer].offer = bid.asking_level
     offers.push(Offer { peer: bid.peer, amount: bid.asking_level, is_trial: false })
@@ -107,6 +113,7 @@ fn Slots.start_trial(edit self) {
   require @trial is none
 
   claim @settings == old @settings and @only_adds([], old self)
+  claim @counts_trial(@trial?.peer, old self)
   claim if @trial is some(trial) {
     trial.rounds_left == @settings.trial_rounds
       and @records[trial.peer].is_waiting()
@@ -152,12 +159,15 @@ fn Slots.longest_waiting(self) -> Id? {
 fn Slots.serve_trial(edit self, saved: Positive, room: Positive) -> Offer<Id>? {
   require saved <= room
 
-  claim @settings == old @settings
+  claim @settings == old @settings and @counts_trial(none, old self)
   claim if old @trial is some(trial) {
     result is some(offer)
       and offer.peer == trial.peer
       and offer.is_trial
-      and offer.amount <= room
+      and offer.amount == min(
+        @records[trial.peer].asking_level(),
+        if @records[trial.peer].has_spare_turn() { room } else { saved },
+      )
       and @owes(trial.peer, trial.rounds_left - 1)
       and @keeps_all_but(old self, trial.peer)
       and @has_made(offer)
@@ -198,6 +208,14 @@ spec fn Slots.only_adds(self, offers: [Offer<Id>], before: Slots<Id>) -> Bool {
         @record(peer) is none
       }
     }
+}
+
+// Whether one more trial is counted for this peer, if there is one, and none for any other.
+spec fn Slots.counts_trial(self, chosen: Id?, before: Slots<Id>) -> Bool {
+  every peer, now in @records {
+    before.record(peer) is some(was)
+      and now.trials_since_return == was.trials_since_return + Int(chosen == peer)
+  }
 }
 
 spec fn Slots.is_open(self, bid: Bid<Id>) -> Bool {
