@@ -183,7 +183,7 @@ pub fn Slots.next_round(edit self, capacity: Units) -> List<Offer<Id>> {
   claim @settings == old @settings
   claim every peer: Id {
     if (old self).record(peer) is some(before) {
-      @record(peer) is some(after) and after.has_same_history(before.after_round(@settings))
+      @record(peer) is some(after) and after.has_learned(before, @settings)
     } else {
       @record(peer) is none
     }

@@ -66,26 +66,8 @@ internal fn Record.close_round(edit self, settings: Settings) {
       and ((old self).expected_return() > 0 or @expected_return() == 0)
   }
 
-  claim if (old self).obeys(settings) { @obeys(settings) }
-
-  // Exactly what's learned, by the caller's settings.
-  claim @given == 0 and @received == 0
+  claim if (old self).obeys(settings) { @obeys(settings) and @has_learned(old self, settings) }
   claim @trials_since_return == if old @received > 0 { 0 } else { old @trials_since_return }
-  claim if old @offer == 0 and old @received == 0 {
-    @returns == old @returns
-  } else if (old @returns).fits(settings.memory_rounds) {
-    @returns.follows(old @returns, old @received, settings.memory_rounds)
-  }
-
-  claim if old @received > 0 {
-    @asking.follows_return(old @asking, old @offer, settings)
-  } else if old @offer < (old self).asking_level() or 2 * old @given <= old @offer {
-    @asking == old @asking
-  } else if @expected_return() > 0 {
-    @asking.follows_silence(old @asking, settings.raise_percent, settings)
-  } else {
-    @asking.follows_silence(old @asking, 100, settings)
-  }
 
   if @offer > 0 or @received > 0 { @returns.add(@received, settings.memory_rounds) }
 
@@ -104,7 +86,7 @@ internal fn Record.close_round(edit self, settings: Settings) {
   @received = 0
 }
 
-// The same change as a value, which is how claims refer to it.
+// The same change as a value, so that a claim can compare two of them.
 internal fn Record.after_round(self, settings: Settings) -> Record {
   var next = self
   next.close_round(settings)
@@ -127,6 +109,32 @@ internal spec fn Record.is_new(self, settings: Settings) -> Bool {
 
 internal spec fn Record.obeys(self, settings: Settings) -> Bool {
   @asking.obeys(settings) and @returns.fits(settings.memory_rounds) and @offer <= @asking_level()
+}
+
+// Whether this is exactly what the record should be once its round has ended, apart from what the
+// next offer changes.
+internal spec fn Record.has_learned(self, before: Record, settings: Settings) -> Bool {
+  is_return_right = if before.offer == 0 and before.received == 0 {
+    @returns == before.returns
+  } else {
+    @returns.follows(before.returns, before.received, settings.memory_rounds)
+  }
+
+  is_level_right = if before.received > 0 {
+    @asking.follows_return(before.asking, before.offer, settings)
+  } else if before.offer < before.asking_level() or 2 * before.given <= before.offer {
+    @asking == before.asking
+  } else if @expected_return() > 0 {
+    @asking.follows_silence(before.asking, settings.raise_percent, settings)
+  } else {
+    @asking.follows_silence(before.asking, 100, settings)
+  }
+
+  is_return_right
+    and is_level_right
+    and @is_connected == before.is_connected
+    and @given == @received == 0
+    and @rounds_waited == if before.offer > 0 { 0 } else { before.rounds_waited + 1 }
 }
 
 // Whether the peer has given something during this trial, or it's the 1st, 2nd, 4th and so on.

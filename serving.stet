@@ -13,7 +13,7 @@ fn Slots.close_round(edit self) {
 
   claim every peer: Id {
     if (old self).record(peer) is some(before) {
-      @record(peer) is some(after) and identical(after, before.after_round(@settings))
+      @record(peer) is some(after) and after.has_learned(before, @settings)
     } else {
       @record(peer) is none
     }
