@@ -9,8 +9,8 @@ pub type Asking {
   pub readonly level: Positive,
   // The level to go back to if the peer refuses the latest cut.
   level_before_cut: Positive? = none,
-  rounds_until_cut: Positive,
-  silent_rounds: Units = 0,
+  pub readonly rounds_until_cut: Positive,
+  pub readonly silent_rounds: Units = 0,
 }
   claim if @level_before_cut is some(before) { before > @level }
 

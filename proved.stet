@@ -1,6 +1,6 @@
 // Laws about several calls. This file has no "pub module" line, so users can't import it.
 
-import ./reciprocal { Record, Settings, Slots, Units }
+import ./reciprocal { Offer, Record, Settings, Slots, Units }
 
 pub type Call = join(Text) | leave(Text) | report(Text, Units, Units) | next_round(Units)
 
@@ -48,4 +48,112 @@ pub proof fn absence_hides_nothing(record: Record, settings: Settings) {
       identical(away.with_connection(true), here)
     }
   }
+}
+
+// A partner that gives something for each offer is never offered more, and is offered less within
+// steady_rounds of those, or retest_rounds if that's longer. Returns true if that held until the
+// calls ran out or the peer let an offer go unanswered.
+pub fn steady_partner_is_offered_less(edit slots: Slots<Text>, peer: Text, calls: [Call]) -> Bool {
+  require slots.record(peer) is some(record) and record.offer == record.asking_level()
+
+  claim result
+
+  settings = slots.settings
+  first = record_of(slots, peer).offer
+  longest_wait = max(settings.steady_rounds, settings.retest_rounds)
+  var answered = 0
+  for call in calls {
+    invariant slots.settings == settings
+    invariant slots.record(peer) is some(now)
+      and now.asking_level() <= first
+      and (now.asking_level() < first
+        or first == settings.min_offer
+        or answered + now.rounds_until_cut() <= longest_wait)
+
+    before = record_of(slots, peer)
+    if call is :next_round(_) and before.offer > 0 {
+      if before.received == 0 { break }
+      answered += 1
+    }
+
+    offer = offer_from(edit slots, call, peer) else continue
+    if offer.amount > first { return false }
+    if answered >= longest_wait and offer.amount == first > settings.min_offer { return false }
+  }
+
+  true
+}
+
+// A partner that gives nothing is never offered less as a partner. Once it has been given more than
+// half of its offer in stop_rounds rounds, each offer as a partner is larger. Returns true if that
+// held until the calls ran out or the peer gave something.
+pub fn stopped_partner_is_offered_more(edit slots: Slots<Text>, peer: Text, calls: [Call]) -> Bool {
+  require slots.record(peer) is some(record) and record.offer == record.asking_level()
+
+  claim result
+
+  settings = slots.settings
+  first = record_of(slots, peer).offer
+  var unanswered = 0
+  for call in calls {
+    invariant slots.settings == settings
+    invariant slots.record(peer) is some(now)
+      and now.asking_level() >= first
+      and (now.asking_level() > first
+        or first == Int.max_value()
+        or now.silent_rounds() >= unanswered)
+
+    before = record_of(slots, peer)
+    if before.received > 0 { break }
+    if call is :next_round(_) and before.offer >= first and before.given > before.offer / 2 {
+      unanswered += 1
+    }
+
+    offer = offer_from(edit slots, call, peer) else continue
+    if offer.is_trial { continue }
+    if offer.amount < first { return false }
+    if unanswered >= settings.stop_rounds and offer.amount == first < Int.max_value() {
+      return false
+    }
+  }
+
+  true
+}
+
+// Makes a call, and returns the peer's offer if the call began a round in which it has one.
+fn offer_from(edit slots: Slots<Text>, call: Call, peer: Text) -> Offer<Text>? {
+  require slots.record(peer) is not none
+
+  claim slots.settings == old slots.settings
+  claim (old slots).record(peer) is some(before)
+    and slots.record(peer) is some(after)
+    and after.obeys(slots.settings)
+    and if call is :next_round(_) {
+      after.has_learned(before, slots.settings)
+    } else {
+      after.has_same_estimates(before)
+    }
+
+  claim if result is some(offer) {
+    call is :next_round(_)
+      and slots.record(peer) is some(after)
+      and offer.amount <= after.asking_level()
+      and (offer.is_trial or (offer.amount == after.asking_level() and after.expected_return() > 0))
+  }
+
+  match call {
+    :join(anyone) => slots.join(anyone)
+    :leave(anyone) => slots.leave(anyone)
+    :report(anyone, given, received) => slots.report(anyone, given, received) catch _ {}
+    :next_round(capacity) =>
+      return slots.next_round(capacity).first_where(offer => offer.peer == peer)
+  }
+
+  none
+}
+
+fn record_of(slots: Slots<Text>, peer: Text) -> Record {
+  require slots.record(peer) is not none
+
+  slots.record(peer) else panic("a record was lost")
 }

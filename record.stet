@@ -143,6 +143,10 @@ internal spec fn Record.has_spare_turn(self) -> Bool {
   @trials_since_return == 0 or any power in 0..57 { @trials_since_return == 1 << power }
 }
 
+internal spec fn Record.rounds_until_cut(self) -> Int { @asking.rounds_until_cut }
+
+internal spec fn Record.silent_rounds(self) -> Int { @asking.silent_rounds }
+
 internal spec fn Record.with_connection(self, is_connected: Bool) -> Record {
   Record { ..self, is_connected }
 }
@@ -156,4 +160,8 @@ internal spec fn Record.adds_report(self, before: Record, given: Int, received: 
 // Whether two records differ at most in what making an offer changes.
 internal spec fn Record.has_same_history(self, other: Record) -> Bool {
   identical(self, Record { ..other, offer: @offer, trials_since_return: @trials_since_return })
+}
+
+internal spec fn Record.has_same_estimates(self, other: Record) -> Bool {
+  @asking == other.asking and @returns == other.returns
 }
