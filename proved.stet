@@ -1,6 +1,7 @@
 // Laws about several calls. This file has no "pub module" line, so users can't import it.
 
 import ./reciprocal { Offer, Record, Settings, Slots, Units }
+import ./record { unanswered_offer_counts }
 
 pub type Call = join(Text) | leave(Text) | report(Text, Units, Units) | next_round(Units)
 
@@ -115,6 +116,37 @@ pub fn stopped_partner_is_offered_more(edit slots: Slots<Text>, peer: Text, call
     if unanswered >= settings.stop_rounds and offer.amount == first < Int.max_value() {
       return false
     }
+  }
+
+  true
+}
+
+// A peer that has no return, or has let memory_rounds offers go unanswered, gets only trials.
+// Returns true if that held until the calls ran out or the peer gave something.
+pub fn free_rider_gets_only_trials(edit slots: Slots<Text>, peer: Text, calls: [Call]) -> Bool {
+  require slots.record(peer) is not none
+
+  claim result
+
+  settings = slots.settings
+  had_no_return = record_of(slots, peer).expected_return() == 0
+  var unanswered = 0
+  for call in calls {
+    invariant slots.settings == settings
+    invariant slots.record(peer) is some(now)
+      and now.ends_in_silence(unanswered)
+      and if had_no_return or unanswered >= settings.memory_rounds { now.expected_return() == 0 }
+
+    before = record_of(slots, peer)
+    if before.received > 0 { break }
+    offer = offer_from(edit slots, call, peer)
+    if call is :next_round(_) and before.offer > 0 {
+      proof unanswered_offer_counts(before, record_of(slots, peer), unanswered, settings)
+      unanswered += 1
+    }
+
+    is_partner = offer?.is_trial == false
+    if is_partner and (had_no_return or unanswered >= settings.memory_rounds) { return false }
   }
 
   true

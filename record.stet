@@ -1,7 +1,7 @@
 // All that's known about one identity, and what a round teaches about it.
 
 import ./asking { Asking }
-import ./returns { Returns }
+import ./returns { Returns, silence_adds_up }
 import ./settings { Settings, Units }
 
 pub type Record {
@@ -164,4 +164,25 @@ internal spec fn Record.has_same_history(self, other: Record) -> Bool {
 
 internal spec fn Record.has_same_estimates(self, other: Record) -> Bool {
   @asking == other.asking and @returns == other.returns
+}
+
+internal spec fn Record.ends_in_silence(self, rounds: Int) -> Bool {
+  @returns.ends_in_silence(rounds)
+}
+
+internal proof fn unanswered_offer_counts(
+  before: Record,
+  after: Record,
+  rounds: Int,
+  settings: Settings,
+) {
+  require before.obeys(settings), after.has_learned(before, settings)
+  require before.offer > 0, before.received == 0, before.ends_in_silence(rounds)
+
+  claim after.ends_in_silence(rounds + 1)
+  claim if before.expected_return() == 0 or rounds + 1 >= settings.memory_rounds {
+    after.expected_return() == 0
+  }
+
+  silence_adds_up(before.returns, after.returns, rounds, settings.memory_rounds)
 }
