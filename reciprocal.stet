@@ -145,6 +145,17 @@ pub fn Slots.next_round(edit self, capacity: Units) -> List<Offer<Id>> {
     }
   }
 
+  // The same goes for a peer whose trial begins, so a trial never takes a partner's place from it.
+  claim every offer in result {
+    if offer.is_trial
+        and old @trial is none
+        and @record(offer.peer) is some(record)
+        and record.expected_return() > 0 {
+      record.asking_level() + @spent_on_rivals(record, result)
+        > capacity - percent_of(capacity, @settings.trial_percent)
+    }
+  }
+
   // A trial gets each round that it's owed.
   claim if capacity == 0 { @trial == old @trial }
   claim if capacity > 0 and old @trial is some(trial) {
@@ -236,8 +247,12 @@ pub fn Slots.next_round(edit self, capacity: Units) -> List<Offer<Id>> {
   }
 
   prove @has_same_history(ranked)
+  prove every offer in offers + more {
+    if offer.is_trial and old @trial is none { newcomer == offer.peer }
+  }
+
   prove every peer, record in @records {
-    if record.is_waiting() {
+    if record.is_waiting() or newcomer == peer {
       ranked.record(peer) is some(was)
         and was.is_waiting()
         and not ranked.is_on_trial(peer)
