@@ -1,7 +1,7 @@
 // All that's known about one identity, and what a round teaches about it.
 
 import ./asking { Asking }
-import ./returns { Returns, silence_adds_up }
+import ./returns { Returns }
 import ./settings { Settings, Units }
 
 pub type Record {
@@ -183,6 +183,4 @@ internal proof fn unanswered_offer_counts(
   claim if before.expected_return() == 0 or rounds + 1 >= settings.memory_rounds {
     after.expected_return() == 0
   }
-
-  silence_adds_up(before.returns, after.returns, rounds, settings.memory_rounds)
 }

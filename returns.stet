@@ -50,16 +50,3 @@ pub spec fn Returns.ends_in_silence(self, rounds: Int) -> Bool {
     or (0 <= rounds <= @recent.size
       and every at in @recent.size - rounds..@recent.size { @recent[at] == 0 })
 }
-
-pub proof fn silence_adds_up(
-  before: Returns,
-  after: Returns,
-  rounds: Int,
-  memory_rounds: Positive,
-) {
-  require before.fits(memory_rounds), after.follows(before, 0, memory_rounds)
-  require before.ends_in_silence(rounds)
-
-  claim after.ends_in_silence(rounds + 1)
-  claim if before.expected == 0 or rounds + 1 >= memory_rounds { after.expected == 0 }
-}

@@ -63,6 +63,11 @@ fn Slots.serve_partners(edit self, budget: Units) -> List<Offer<Id>> {
     }
   }
 
+  // Each offer stands for its bid, so the two lists have the same rivals.
+  prove every at in 0..offers.size {
+    (@record(offers[at].peer)?.expected_return() else 0) == accepted[at].expected_return
+  }
+
   prove every peer, record in @records {
     if record.expected_return() > 0 {
       @spent_on_rivals(record, offers) == cost_of_rivals(
