@@ -88,9 +88,11 @@ test "reports within a round add up" {
 
 test "a refused report changes nothing" {
   var slots = with_gifts([("ann", 5)])
+  slots.report("ann", given: 1, received: 0)
   before = copy slots
   expect slots.report("bo", given: 1, received: 1) fails :unknown_peer
   expect slots.report("ann", given: 1, received: Int.max_value()) fails :total_too_large
+  expect slots.report("ann", given: Int.max_value(), received: 1) fails :total_too_large
   expect slots == before
 }
 
