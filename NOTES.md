@@ -30,6 +30,10 @@
   from what a trial leaves.
 - A silent round leads toward a raise only if the peer was offered its whole asking level, and was
   given more than half of that. It lowers the peer's return either way.
+- A gift from a peer that has no offer ends its run of silent rounds, but doesn't count toward a cut.
+- A silent round that's short of a stop doesn't restart the count of returns toward a cut.
+- Only the latest cut can be undone. Once a peer has been steady at `min_offer`, a stop gets a raise.
+- A peer that gives something during its trial may use spare capacity for the rest of that term.
 - A peer that reciprocates a trial offer below its asking level has its level lowered to that offer
   at once, or to `min_offer`.
 - A peer with an offer and no report counts as having given nothing, even if it has left.

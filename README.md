@@ -80,30 +80,59 @@ and 0.2 s and 270 MB with a million.
 ## What's proved
 
 These hold for any settings and amounts, and "return" and "asking level" mean the package's
-estimates. The proofs are checked for `Text` identities.
+estimates. The proofs are checked for `Text` identities, and are about calls that return.
 
+**Offers**
 - A round's offers are whole units that add up to no more than its capacity. They go to connected
-  peers, one each at most.
+  peers, one each at most, and a partner is offered exactly its asking level.
+- A connected peer with a return is left out, or begins a trial, only if it doesn't fit beside the
+  trial's share and the partners that give back at least as much per unit. One that's left out
+  doesn't fit in what's left idle either.
+- A peer that has never given anything is only offered the one trial slot. So is one that has let
+  `memory_rounds` offers go by since it last gave.
+
+**Trials**
 - A peer on trial that doesn't leave gets an offer in each round that has any capacity, until it has
   had its full term.
 - A round with any capacity has a trial if any connected peer is left out. No connected peer that's
   left out has waited longer than the one whose trial begins. A wait counts from the peer's last
   offer, or else from when it first joined.
+- A trial is offered its peer's asking level or the saved share, whichever is less, except in the
+  peer's 1st, 2nd, 4th, 8th… trial since it last gave, or once it has given during this one. Then it
+  gets its whole asking level, or else at least the share, with no capacity left idle.
+
+**Learning**
+- A stranger starts at `first_offer` with no return, and no asking level goes below `min_offer`.
+- A return is the mean, rounded up, of the latest `memory_rounds` rounds in which the peer had an
+  offer or gave something. It starts again when the peer gives after it has fallen to zero.
+- Each cut, raise, doubling and undoing of a cut comes in the round, and by the amount, that the
+  settings and NOTES.md say. Nothing else changes an asking level. It never rises after a round in
+  which the peer gave something, and never falls after one in which it didn't.
+- While a partner gives something for each offer, it's never offered more than it has now. Unless
+  it's at `min_offer`, it's offered less after at most `steady_rounds` or `retest_rounds` of those,
+  whichever is longer.
+- While a partner gives nothing, its offers as a partner never fall. They're larger once it has been
+  given more than half of such an offer in `stop_rounds` rounds, unless they were the largest Int.
+  By then the peer may be outbid and get no offer, or only a trial, which can be smaller.
+
+**Records**
 - No record is ever removed. Leaving and joining change nothing in it but whether the peer is
   connected, and being away when a round ends doesn't change what's learned from it.
-- A peer that has never given anything is only offered the one trial slot, and a partner is offered
-  exactly its asking level.
-- A connected peer with a return is left out only if it doesn't fit beside the trial's share and the
-  partners that give back at least as much per unit, and doesn't fit in what's left idle either.
-- A peer's asking level never rises after a round in which it gave something, and never falls after
-  one in which it didn't.
-- No amount from zero to the largest Int makes a call panic. The counts of a peer's rounds and trials
-  are checked at run time, and would panic at 2^56.
+- A report adds exactly its amounts to one peer's round, and one that's refused changes nothing.
+- No amount from zero to the largest Int makes a call panic.
+
+## What's checked at run time
+
+- A negative amount or capacity, or a setting that's out of range, panics.
+- The counts of a peer's rounds and trials would panic at 2^56.
 
 ## What's only tested
 
-- When cuts and raises come and how large they are, the averaging of returns, how much a trial is
-  offered, and how ties are broken.
-- That the search works: against simulated peers, with and without a round's lag, the offers settle
-  within about one cut of the true asking level, and at least 90% of the possible return comes in.
-  Other tests cover lost returns, outages and asking levels that move.
+- How ties are broken, the order of a round's offers, and which partners get what a trial doesn't
+  need. A plain model in tests/, which shares no code with the package, has to give the same offers,
+  estimates and waits after every call, for generated calls and settings.
+- That the search works. The proofs show that the estimates follow the rules, and not that they come
+  near the truth. Against simulated peers, with and without a round's lag, the offers settle within
+  about one cut of the true asking level, and at least 90% of the possible return comes in. Other
+  tests cover lost returns, outages and asking levels that move. All of these use the default
+  settings.

@@ -107,6 +107,7 @@ internal spec fn Record.is_new(self, settings: Settings) -> Bool {
     and @rounds_waited == @trials_since_return == 0
 }
 
+// Whether the record is within the limits that the settings give.
 internal spec fn Record.obeys(self, settings: Settings) -> Bool {
   @asking.obeys(settings) and @returns.fits(settings.memory_rounds) and @offer <= @asking_level()
 }
@@ -170,6 +171,7 @@ internal spec fn Record.ends_in_silence(self, rounds: Int) -> Bool {
   @returns.ends_in_silence(rounds)
 }
 
+// Each offer that goes unanswered pushes an older round out of the mean, until no return is left.
 internal proof fn unanswered_offer_counts(
   before: Record,
   after: Record,
