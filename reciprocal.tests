@@ -80,6 +80,16 @@ test "a partner isn't offered more when most of its offer never reached it" {
   expect level_of(slots, "ann") == 10 and level_of(slots, "bo") == 12
 }
 
+test "a small gift doesn't cost a good partner its place" {
+  var slots = with_gifts([("ann", 30), ("bo", 5)])
+  for _ in 0..10 {
+    _ = slots.next_round(0)
+    slots.report("ann", given: 0, received: 1)
+  }
+
+  expect play(edit slots, 15) == "ann=10 bo=5?"
+}
+
 test "reports within a round add up" {
   var slots = with_gifts([("ann", 5), ("ann", 7)])
   _ = slots.next_round(100)

@@ -92,6 +92,19 @@ test "a partner that asks for more than the saved share is won back after an out
   expect swarm.run(200, capacity: 100) >= 50 * 200 * 90 / 100
 }
 
+test "a good partner is served again after a long spell of too little capacity" {
+  var swarm = Swarm.new([Peer { asks: 30, gives: 1000 }], is_lagging: each(false, true))
+  _ = swarm.run(100, capacity: 100)
+  for id in 1..=each(0, 9) {
+    swarm.peers.push(Peer { asks: 10, gives: 1 })
+    swarm.slots.join(id)
+  }
+
+  _ = swarm.run(300, capacity: 100)
+  _ = swarm.run(1600, capacity: 20)
+  expect swarm.run(200, capacity: 100) >= 1000 * 200 * 90 / 100
+}
+
 test "a better peer that comes late displaces a settled partner" {
   var swarm = Swarm.new(List.filled(3, Peer { asks: 24, gives: 30 }), is_lagging: each(false, true))
   _ = swarm.run(200, capacity: 100)
