@@ -151,6 +151,26 @@ pub fn free_rider_gets_only_trials(edit slots: Slots<Text>, peer: Text, calls: [
   true
 }
 
+// A peer isn't marked down while it's offered less than it asks, or nothing, whatever it gives.
+// Returns true if that held until the calls ran out or the peer was offered its whole asking level.
+pub fn unpaid_peer_keeps_its_return(edit slots: Slots<Text>, peer: Text, calls: [Call]) -> Bool {
+  require slots.record(peer) is some(record) and record.offer < record.asking_level()
+
+  claim result
+
+  for call in calls {
+    invariant slots.record(peer) is some(now) and now.offer < now.asking_level()
+
+    before = record_of(slots, peer)
+    _ = offer_from(edit slots, call, peer)
+    after = record_of(slots, peer)
+    if after.expected_return() < before.expected_return() { return false }
+    if after.offer == after.asking_level() { break }
+  }
+
+  true
+}
+
 // Makes a call, and returns the peer's offer if the call began a round in which it has one.
 fn offer_from(edit slots: Slots<Text>, call: Call, peer: Text) -> Offer<Text>? {
   require slots.record(peer) is not none

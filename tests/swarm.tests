@@ -105,6 +105,26 @@ test "a good partner is served again after a long spell of too little capacity" 
   expect swarm.run(200, capacity: 100) >= 1000 * 200 * 90 / 100
 }
 
+// This shares no rule with the package: it knows what each peer really asks and gives.
+test "a peer that answers every whole offer keeps its return, whatever the capacity" (seed: u32) {
+  var rng = random.new(seed), slots = Slots<Int>.new(Settings { first_offer: 30, min_offer: 30 })
+  gives = List.filled_by(5, _ => 1 + rng.below(1000))
+  var is_known = List.filled(5, false)
+  for id in 0..5 { slots.join(id) }
+  for _ in 0..200 {
+    offers = Map.of(slots.next_round(rng.below(120)), offer => (offer.peer, Int(offer.amount)))
+    for id in 0..5 {
+      if is_known[id] { expect slots.record(id)?.expected_return() == gives[id] }
+
+      // Once it's known, a peer that isn't paid may still make a small gift.
+      given = offers.get(id) else 0
+      gift = if is_known[id] and rng.below(3) == 0 { rng.below(gives[id]) } else { 0 }
+      slots.report(id, given, received: if given >= 30 { gives[id] } else { gift })
+      if given >= 30 { is_known[id] = true }
+    }
+  }
+}
+
 test "a better peer that comes late displaces a settled partner" {
   var swarm = Swarm.new(List.filled(3, Peer { asks: 24, gives: 30 }), is_lagging: each(false, true))
   _ = swarm.run(200, capacity: 100)
