@@ -20,6 +20,7 @@
 5. My capacity goes first to the peers that give back the most per unit, and a peer that gives back
    nothing gets only trials.
 6. A steady partner is offered less, and one that stops is offered more.
+7. A peer isn't marked down for a round in which it was offered less than it asks, or nothing.
 
 ## Other rules that a user would notice
 - Peers with the same return per unit, or the same wait, are taken in the order that they first joined.
@@ -29,7 +30,8 @@
 - A peer that asks for more than the capacity less the saved share can be served only by a trial, or
   from what a trial leaves.
 - A silent round leads toward a raise only if the peer was offered its whole asking level, and was
-  given more than half of that. It lowers the peer's return either way.
+  given more than half of that. It lowers the peer's return if it was offered that level, however
+  little it was given.
 - A gift from a peer that has no offer ends its run of silent rounds, but doesn't count toward a cut.
 - A silent round that's short of a stop doesn't restart the count of returns toward a cut.
 - Only the latest cut can be undone. Once a peer has been steady at `min_offer`, a stop gets a raise.

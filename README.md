@@ -52,7 +52,8 @@ in different units.
 
 ## How it chooses
 
-1. **Return.** A peer's return is the mean of its latest rounds with you.
+1. **Return.** A peer's return is the mean of its latest rounds with you. A round in which it wasn't
+   offered its whole asking level can raise that, but never lowers it.
 2. **Asking level.** A steady peer's offer is cut. If the peer then stops, the cut is undone and
    isn't tried again for a while. Otherwise a peer that stops gets a raise, and one that has given
    nothing lately has its level doubled.
@@ -72,7 +73,7 @@ in different units.
 | `steady_rounds`, `lower_percent` | 3, 10 | How many rounds of return lead to a cut, and its size. |
 | `stop_rounds`, `raise_percent` | 2, 20 | How many silent rounds in a row lead to a raise, and its size. Keep `stop_rounds` above the number of rounds that peers take to react. |
 | `retest_rounds` | 40 | How many rounds of return come between a refused cut and the next. |
-| `memory_rounds` | 8 | How many rounds a return is averaged over. A partner that's silent for this many is dropped. |
+| `memory_rounds` | 8 | How many rounds a return is averaged over. A partner that's silent for this many whole offers is dropped. |
 
 A round looks at every identity that has ever joined. It took about 0.1 ms with a thousand peers,
 and 0.2 s and 270 MB with a million.
@@ -89,7 +90,7 @@ estimates. The proofs are checked for `Text` identities, and are about calls tha
   trial's share and the partners that give back at least as much per unit. One that's left out
   doesn't fit in what's left idle either.
 - A peer that has never given anything is only offered the one trial slot. So is one that has let
-  `memory_rounds` offers go by since it last gave.
+  `memory_rounds` offers of its whole asking level go by since it last gave.
 
 **Trials**
 - A peer on trial that doesn't leave gets an offer in each round that has any capacity, until it has
@@ -103,8 +104,10 @@ estimates. The proofs are checked for `Text` identities, and are about calls tha
 
 **Learning**
 - A stranger starts at `first_offer` with no return, and no asking level goes below `min_offer`.
-- A return is the mean, rounded up, of the latest `memory_rounds` rounds in which the peer had an
-  offer or gave something. It starts again when the peer gives after it has fallen to zero.
+- A return never falls after a round in which the peer was offered less than its asking level, or
+  nothing. Such a round only counts if the peer gave more than its return.
+- Otherwise a return is the mean, rounded up, of the latest `memory_rounds` rounds that count. It
+  starts again when the peer gives after it has fallen to zero.
 - Each cut, raise, doubling and undoing of a cut comes in the round, and by the amount, that the
   settings and NOTES.md say. Nothing else changes an asking level. It never rises after a round in
   which the peer gave something, and never falls after one in which it didn't.

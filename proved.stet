@@ -120,8 +120,9 @@ pub fn stopped_partner_is_offered_more(edit slots: Slots<Text>, peer: Text, call
   true
 }
 
-// A peer that has no return, or has let memory_rounds offers go unanswered, gets only trials.
-// Returns true if that held until the calls ran out or the peer gave something.
+// A peer that has no return, or has let memory_rounds offers of its whole asking level go
+// unanswered, gets only trials. Returns true if that held until the calls ran out or the peer gave
+// something.
 pub fn free_rider_gets_only_trials(edit slots: Slots<Text>, peer: Text, calls: [Call]) -> Bool {
   require slots.record(peer) is not none
 
@@ -139,7 +140,7 @@ pub fn free_rider_gets_only_trials(edit slots: Slots<Text>, peer: Text, calls: [
     before = record_of(slots, peer)
     if before.received > 0 { break }
     offer = offer_from(edit slots, call, peer)
-    if call is :next_round(_) and before.offer > 0 {
+    if call is :next_round(_) and before.offer == before.asking_level() {
       proof unanswered_offer_counts(before, record_of(slots, peer), unanswered, settings)
       unanswered += 1
     }

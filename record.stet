@@ -69,7 +69,11 @@ internal fn Record.close_round(edit self, settings: Settings) {
   claim if (old self).obeys(settings) { @obeys(settings) and @has_learned(old self, settings) }
   claim @trials_since_return == if old @received > 0 { 0 } else { old @trials_since_return }
 
-  if @offer > 0 or @received > 0 { @returns.add(@received, settings.memory_rounds) }
+  if @offer >= @asking.level {
+    @returns.add(@received, settings.memory_rounds)
+  } else {
+    @returns.add_if_better(@received, settings.memory_rounds)
+  }
 
   if @received > 0 {
     @trials_since_return = 0
@@ -115,10 +119,17 @@ internal spec fn Record.obeys(self, settings: Settings) -> Bool {
 // Whether this is exactly what the record should be once its round has ended, apart from what the
 // next offer changes.
 internal spec fn Record.has_learned(self, before: Record, settings: Settings) -> Bool {
-  is_return_right = if before.offer == 0 and before.received == 0 {
-    @returns == before.returns
+  is_return_right = if before.offer >= before.asking_level() {
+    @returns.follows(before.returns, before.received, settings.memory_rounds, at_least: 0)
+  } else if before.received > before.expected_return() {
+    @returns.follows(
+      before.returns,
+      before.received,
+      settings.memory_rounds,
+      at_least: before.expected_return(),
+    )
   } else {
-    @returns.follows(before.returns, before.received, settings.memory_rounds)
+    @returns == before.returns
   }
 
   is_level_right = if before.received > 0 {
@@ -171,7 +182,7 @@ internal spec fn Record.ends_in_silence(self, rounds: Int) -> Bool {
   @returns.ends_in_silence(rounds)
 }
 
-// Each offer that goes unanswered pushes an older round out of the mean, until no return is left.
+// Each whole offer that goes unanswered pushes an older round out of the mean, until none is left.
 internal proof fn unanswered_offer_counts(
   before: Record,
   after: Record,
@@ -179,7 +190,9 @@ internal proof fn unanswered_offer_counts(
   settings: Settings,
 ) {
   require before.obeys(settings), after.has_learned(before, settings)
-  require before.offer > 0, before.received == 0, before.ends_in_silence(rounds)
+  require before.offer == before.asking_level(),
+    before.received == 0,
+    before.ends_in_silence(rounds)
 
   claim after.ends_in_silence(rounds + 1)
   claim if before.expected_return() == 0 or rounds + 1 >= settings.memory_rounds {

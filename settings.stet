@@ -24,7 +24,7 @@ pub data Settings {
   // After a partner refuses a cut, it has to reciprocate for this many rounds before the next.
   retest_rounds: Positive = 40,
   // How many of the latest rounds with a peer its return is averaged over. A partner that gives
-  // nothing for this many is dropped.
+  // nothing for this many offers of its whole asking level is dropped.
   memory_rounds: Positive = 8,
 } where min_offer <= first_offer
 

@@ -11,8 +11,10 @@ type Move = start | cut(Int) | undo | raise
 pub type Learner {
   settings: Settings,
   pub readonly level: Int,
-  // What the peer gave in each round with us, from when it last started to give.
+  // What the peer gave in each round that counts, from when it last started to give.
   returns: List<Int> = [],
+  // The best that its return has been since it was last offered its whole level.
+  floor: Int = 0,
   // A cut holds the level that it replaced.
   last_move: Move = :start,
   returns_since_move: Int = 0,
@@ -27,19 +29,20 @@ pub fn Learner.expected_return(self) -> Int {
   latest = @returns.last_items(min(@settings.memory_rounds, @returns.size))
   var total: i128 = 0
   for amount in latest { total += amount }
-  if total == 0 { 0 } else { Int((total - 1) / latest.size + 1) }
+  max(@floor, if total == 0 { 0 } else { Int((total - 1) / latest.size + 1) })
 }
 
 pub fn Learner.learn(edit self, round: Round) {
-  if round.offer == 0 and round.received == 0 { return }
-
-  if @expected_return() == 0 { @returns = [] }
-  @returns.push(round.received)
+  known = @expected_return()
+  is_whole = round.offer == @level
+  if known == 0 { @returns = [] }
+  if is_whole or round.received > known { @returns.push(round.received) }
+  @floor = if is_whole { 0 } else { known }
 
   if round.received > 0 {
     @silences_in_a_row = 0
     if round.offer > 0 { @count_return(round.offer) }
-  } else if round.offer == @level and i128(round.given) * 2 > round.offer {
+  } else if is_whole and i128(round.given) * 2 > round.offer {
     @count_silence()
   }
 }

@@ -85,8 +85,11 @@ test "a partner that asks for more than the saved share is won back after an out
   )
   _ = swarm.run(100, capacity: 100)
   swarm.peers[0].gives = 0
-  _ = swarm.run(100, capacity: 100)
-  expect swarm.slots.record(0)?.expected_return() == 0
+
+  // Its return only falls to zero if there's capacity for its raised level. If not, some is left.
+  (capacity, is_forgotten) = each((1000, true), (100, false))
+  _ = swarm.run(100, capacity)
+  expect (swarm.slots.record(0)?.expected_return() == 0) == is_forgotten
   swarm.peers[0].gives = 50
   _ = swarm.run(200, capacity: 100)
   expect swarm.run(200, capacity: 100) >= 50 * 200 * 90 / 100
