@@ -1,16 +1,35 @@
 # Notes
 
 ## Open questions about the spec
+- **May a trial displace partners?** Here it never does. So while poor partners fill the
+  capacity, a better peer that asks for more than the saved share is never found, and is lost for
+  good after a stop. With the defaults and a capacity of 100, two silent rounds raise a partner that
+  asks 70 past the 80 that partners share, and the return falls from 951 a round to 8. The
+  alternative is to give a rare trial its whole level first, which free riders would get too.
+- **How soon should idle capacity go to a trial?** Here only in a peer's 1st, 2nd, 4th, 8th… trial,
+  even if nothing was spare in the earlier ones. So a stranger that asks for more than the share,
+  and was tried through 1,600 tight rounds, waits 1,469 more beside idle capacity. The alternative
+  is to count only the trials that had spare capacity.
+- **Is there a return too small to pay for?** Here there isn't. A peer that gives 1 unit every third
+  round is raised until it gets all the capacity that better peers leave. The alternative is a
+  setting for the least return per unit.
+- **Should an offer that wasn't delivered count against a peer?** Here it does, so an outage on my
+  side can wipe out every partner's return. If it didn't, a peer that accepts nothing would keep its
+  place for good.
 - **What counts as reciprocating?** Here it's giving back anything at all in a round. So a peer that
-  returns in proportion to what it gets is lowered all the way to `min_offer`, and a caller with such
-  peers should set that higher.
-- **Who is eligible for a trial?** Here it's every connected peer that isn't a partner in that round,
-  even one that has never returned anything, since peers change.
-- **Does time away count as waiting?** Here it does: a peer's place in line is part of its record, so
-  reconnecting neither gains nor loses one.
+  returns in proportion to what it gets, or gives a token for any offer, is lowered all the way to
+  `min_offer`, and a caller with such peers should set that higher.
+- **Who is eligible for a trial?** Here it's every connected peer that isn't a partner in that
+  round, even one that has never returned anything, since peers change.
+- **Does time away count as waiting?** Here it does: a peer's place in line is part of its record,
+  so reconnecting neither gains nor loses one. So identities that come back after a long time all go
+  ahead of a newer peer that stayed.
 - **What becomes of a trial in a round with no capacity?** Here it's paused, and the peer gets the
   rest of its term afterward.
-- **May a record ever be dropped?** Here none is, so memory grows with the number of identities seen.
+- **May a record ever be dropped?** Here none is, so memory grows with the number of identities
+  seen.
+- **Should records outlast my own restart?** Here they can't be saved, so everyone is a stranger
+  again.
 
 ## Rules that must always hold
 1. I'm never told to give more than my capacity, and every offer is a whole number of units.

@@ -48,7 +48,8 @@ demo/main.stet is a longer example, which prints how the offers to six peers set
 | `is_connected(peer)`, `trial` | Say who is here, and who is owed more rounds of trial. |
 
 Amounts are whole numbers, and passing a negative one panics. What you give and what you get may be
-in different units.
+in different units. While you can't give anything, pass a capacity of 0, since an offer that you
+don't deliver still counts against a silent peer. Records are only in memory, and can't be saved.
 
 ## How it chooses
 
@@ -61,8 +62,12 @@ in different units.
    its asking level. A share of capacity is held back for the trial.
 4. **Trial.** Of the other connected peers, the one that has waited longest gets a term. It's offered
    its asking level, up to the saved share. Its 1st, 2nd, 4th, 8th… trial since it last gave anything
-   may also use what the partners left, so a peer that asks for more than the share is still found.
+   may also use what the partners left.
 5. What the trial doesn't need goes to more partners. What nobody needs isn't offered.
+
+**Set `trial_percent` so that the share covers the most that a good peer asks.** While partners fill
+the rest of the capacity, a peer that asks for more than the share isn't found. Nor is it won back
+if a few silent rounds cost it its place as a partner.
 
 | Setting | Default | Meaning |
 |-|-|-|
@@ -116,7 +121,8 @@ estimates. The proofs are checked for `Text` identities, and are about calls tha
   whichever is longer.
 - While a partner gives nothing, its offers as a partner never fall. They're larger once it has been
   given more than half of such an offer in `stop_rounds` rounds, unless they were the largest Int.
-  By then the peer may be outbid and get no offer, or only a trial, which can be smaller.
+  By then the peer may be outbid or no longer fit. It then gets no offer, or only a trial, which can
+  be smaller.
 
 **Records**
 - No record is ever removed. Leaving and joining change nothing in it but whether the peer is
@@ -137,5 +143,5 @@ estimates. The proofs are checked for `Text` identities, and are about calls tha
 - That the search works. The proofs show that the estimates follow the rules, and not that they come
   near the truth. Against simulated peers, with and without a round's lag, the offers settle within
   about one cut of the true asking level, and at least 90% of the possible return comes in. Other
-  tests cover lost returns, outages and asking levels that move. All of these use the default
-  settings.
+  tests cover lost returns, outages, spells of low capacity and asking levels that move. Nearly all
+  use the default settings, and in each a good peer can be tried at what it asks.

@@ -16,8 +16,12 @@ type Swarm {
   rng: random.Rng = random.new(1),
 }
 
-fn Swarm.new(take peers: List<Peer>, is_lagging: Bool) -> Swarm {
-  var slots = Slots<Int>.new(Settings { first_offer: 10 })
+fn Swarm.new(
+  take peers: List<Peer>,
+  is_lagging: Bool,
+  settings: Settings = Settings { first_offer: 10 },
+) -> Swarm {
+  var slots = Slots<Int>.new(settings)
   for id in 0..peers.size { slots.join(id) }
   Swarm { peers, slots, is_lagging }
 }
@@ -93,6 +97,18 @@ test "a partner that asks for more than the saved share is won back after an out
   swarm.peers[0].gives = 50
   _ = swarm.run(200, capacity: 100)
   expect swarm.run(200, capacity: 100) >= 50 * 200 * 90 / 100
+}
+
+test "a share that covers what a peer asks wins it back, though others fill the capacity" {
+  peers = List.filled(9, Peer { asks: 10, gives: 1 }) + [Peer { asks: 30, gives: 1000 }]
+  settings = Settings { first_offer: 10, trial_percent: 35 }
+  var swarm = Swarm.new(peers, is_lagging: each(false, true), settings)
+  _ = swarm.run(300, capacity: 100)
+  swarm.peers[9].gives = 0
+  _ = swarm.run(each(2, 8, 200), capacity: 100)
+  swarm.peers[9].gives = 1000
+  _ = swarm.run(200, capacity: 100)
+  expect swarm.run(200, capacity: 100) >= 1000 * 200 * 90 / 100
 }
 
 test "a good partner is served again after a long spell of too little capacity" {
