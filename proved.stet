@@ -132,7 +132,6 @@ pub fn free_rider_gets_only_trials(edit slots: Slots<Text>, peer: Text, calls: [
   had_no_return = record_of(slots, peer).expected_return() == 0
   var unanswered = 0
   for call in calls {
-    invariant slots.settings == settings
     invariant slots.record(peer) is some(now)
       and now.ends_in_silence(unanswered)
       and if had_no_return or unanswered >= settings.memory_rounds { now.expected_return() == 0 }
