@@ -111,6 +111,24 @@ test "a share that covers what a peer asks wins it back, though others fill the 
   expect swarm.run(200, capacity: 100) >= 1000 * 200 * 90 / 100
 }
 
+test "the best partner is won back after a stop, though others have taken its place" {
+  (others_give, silent_rounds, least_mean) = each((1, 2, 940), (60, 20, 1100))
+  settings = Settings { first_offer: 70 }
+  var swarm = Swarm.new([Peer { asks: 70, gives: 1000 }], is_lagging: false, settings)
+  _ = swarm.run(100, capacity: 100)
+  for id in 1..=9 {
+    swarm.peers.push(Peer { asks: 10, gives: others_give })
+    swarm.slots.join(id)
+  }
+
+  _ = swarm.run(200, capacity: 100)
+  swarm.peers[0].gives = 0
+  _ = swarm.run(silent_rounds, capacity: 100)
+  swarm.peers[0].gives = 1000
+  _ = swarm.run(100 - silent_rounds, capacity: 100)
+  expect swarm.run(1000, capacity: 100) >= least_mean * 1000
+}
+
 test "a good partner is served again after a long spell of too little capacity" {
   var swarm = Swarm.new([Peer { asks: 30, gives: 1000 }], is_lagging: each(false, true))
   _ = swarm.run(100, capacity: 100)
