@@ -129,6 +129,27 @@ test "the best partner is won back after a stop, though others have taken its pl
   expect swarm.run(1000, capacity: 100) >= least_mean * 1000
 }
 
+// This shares no rule with the package. It draws the prices, the crowd and the stop, and only asks
+// that the best deal is taken up again.
+test "the best partner is won back after any stop, from any poorer crowd" (seed: u32) {
+  var rng = random.new(seed)
+  asks = 21 + rng.below(50)
+  settings = Settings { first_offer: asks }
+  var swarm = Swarm.new([Peer { asks, gives: 10_000 }], is_lagging: false, settings)
+  _ = swarm.run(20, capacity: 100)
+  for id in 1..=4 + rng.below(6) {
+    swarm.peers.push(Peer { asks: 10 + rng.below(11), gives: 1 + rng.below(300) })
+    swarm.slots.join(id)
+  }
+
+  _ = swarm.run(60 + rng.below(60), capacity: 100)
+  swarm.peers[0].gives = 0
+  _ = swarm.run(1 + rng.below(60), capacity: 100)
+  swarm.peers[0].gives = 10_000
+  _ = swarm.run(150, capacity: 100)
+  expect swarm.run(100, capacity: 100) >= 10_000 * 100 * 90 / 100
+}
+
 test "a good partner is served again after a long spell of too little capacity" {
   var swarm = Swarm.new([Peer { asks: 30, gives: 1000 }], is_lagging: each(false, true))
   _ = swarm.run(100, capacity: 100)
