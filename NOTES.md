@@ -35,7 +35,7 @@
 1. I'm never told to give more than my capacity, and every offer is a whole number of units.
 2. A trial lasts its full term, unless the peer leaves.
 3. A trial goes to the eligible peer that has waited longest.
-4. Nobody erases a record by reconnecting.
+4. Nobody erases a record by reconnecting, or changes a last price or a last rate that way.
 5. My capacity goes first to the peers that give back the most per unit, and a peer that gives back
    nothing gets only trials.
 6. A steady partner is offered less, and one that stops is offered more.

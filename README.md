@@ -44,7 +44,7 @@ demo/main.stet is a longer example, which prints how the offers to six peers set
 | `join(peer)`, `leave(peer)` | Says that a peer has connected or gone. Its record is kept for good. |
 | `next_round(capacity)` | Ends the round, learns from it, and returns the next one's offers. Each has a `peer`, an `amount` and `is_trial`. Capacity may differ from round to round. |
 | `report(peer, given, received)` | Adds to this round's amounts. Report gifts from peers that have no offer too, since those can make them partners. It fails if the peer never joined, or a total overflows an Int. |
-| `record(peer)` | Returns the peer's `asking_level()`, `expected_return()` and `rounds_waited`. |
+| `record(peer)` | Returns the peer's `asking_level()`, `expected_return()`, `rounds_waited` and `last_answer`, whose `price` is the last price and whose `worth` per unit of that is the last rate. |
 | `is_connected(peer)`, `trial` | Say who is here, and who is owed more rounds of trial. |
 
 Amounts are whole numbers, and passing a negative one panics. What you give and what you get may be
@@ -55,6 +55,9 @@ don't deliver still counts against a silent peer. Records are only in memory, an
 
 1. **Return.** A peer's return is the mean of its latest rounds with you. A round in which it wasn't
    offered its whole asking level can raise that, but never lowers it.
+   A peer *answers* an offer by giving something in that round. Its *last price* is the latest offer
+   that it answered. Its *last rate* is what it gave then, or its return just afterward if that's
+   more, per unit of that offer.
 2. **Asking level.** A steady peer's offer is cut. If the peer then stops, the cut is undone and
    isn't tried again for a while. Otherwise a peer that stops gets a raise, and one that has given
    nothing lately has its level doubled.

@@ -20,6 +20,7 @@ pub type Units = options.Units
 pub type Positive = options.Positive
 pub type Settings = options.Settings
 pub type Record = records.Record
+pub type Answer = records.Answer
 
 // How much to give a peer in this round.
 pub data Offer<Id: Key + Copy + Owned> { peer: Id, amount: Positive, is_trial: Bool }

@@ -124,6 +124,27 @@ test "reconnecting doesn't hide a round without a return" {
   expect return_of(slots, "ann") == 15
 }
 
+test "the last answer is the latest offer for which the peer gave something" {
+  var slots = with_gifts([("ann", 90)])
+  expect play(edit slots, 100, ["ann"]) == "ann=10" and slots.record("ann")?.last_answer is none
+
+  // Her return is now 60, which is more than the 30 that she gave.
+  _ = play(edit slots, 100)
+  expect slots.record("ann")?.last_answer == Answer { price: 10, worth: 60 }
+
+  // Silence, a gift without an offer and reconnecting all leave it alone.
+  _ = play(edit slots, 0)
+  slots.report("ann", given: 0, received: 5)
+  slots.leave("ann")
+  slots.join("ann")
+  expect play(edit slots, 4) == "ann=4?"
+  expect slots.record("ann")?.last_answer == Answer { price: 10, worth: 60 }
+
+  slots.report("ann", given: 0, received: 200)
+  _ = play(edit slots, 0)
+  expect slots.record("ann")?.last_answer == Answer { price: 4, worth: 200 }
+}
+
 test "a stranger that leaves gets no record" {
   var slots = with_gifts([])
   slots.leave("ann")

@@ -2,7 +2,15 @@
 
 import ./asking { Asking }
 import ./returns { Returns }
-import ./settings { Settings, Units }
+import ./settings { Positive, Settings, Units }
+
+// An offer for which a peer gave something. Its rate is `worth` per unit of `price`.
+pub data Answer {
+  // The amount that was offered.
+  price: Positive,
+  // What the peer gave in that round, or its return just after it if that's more.
+  worth: Positive,
+}
 
 pub type Record {
   internal is_connected: Bool = true,
@@ -14,6 +22,8 @@ pub type Record {
   pub readonly rounds_waited: Size = 0,
   // How many trials the peer has begun since it last gave anything.
   internal trials_since_return: Size = 0,
+  // The peer's last price and last rate, or none if it has never answered an offer.
+  pub readonly last_answer: Answer? = none,
   asking: Asking,
   returns: Returns = Returns.new(),
 }
@@ -78,6 +88,9 @@ internal fn Record.close_round(edit self, settings: Settings) {
   if @received > 0 {
     @trials_since_return = 0
     @asking.note_return(@offer, settings)
+    if @offer > 0 {
+      @last_answer = Answer { price: @offer, worth: max(@received, @returns.expected) }
+    }
   } else if @was_paid() {
     // A peer that's giving nothing could be asking for any amount, so its level is doubled.
     raise_percent = if @returns.expected == 0 { 100 } else { settings.raise_percent }
@@ -107,6 +120,7 @@ fn Record.was_paid(self) -> Bool { @offer >= @asking.level and @given > @offer /
 internal spec fn Record.is_new(self, settings: Settings) -> Bool {
   @asking.is_new(settings)
     and @expected_return() == 0
+    and @last_answer is none
     and @offer == @given == @received == 0
     and @rounds_waited == @trials_since_return == 0
 }
@@ -142,8 +156,17 @@ internal spec fn Record.has_learned(self, before: Record, settings: Settings) ->
     @asking.follows_silence(before.asking, 100, settings)
   }
 
+  is_answer_right = if before.offer > 0 and before.received > 0 {
+    @last_answer is some(answer)
+      and answer.price == before.offer
+      and answer.worth == max(before.received, @expected_return())
+  } else {
+    @last_answer == before.last_answer
+  }
+
   is_return_right
     and is_level_right
+    and is_answer_right
     and @is_connected == before.is_connected
     and @given == @received == 0
     and @rounds_waited == if before.offer > 0 { 0 } else { before.rounds_waited + 1 }

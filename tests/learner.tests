@@ -19,6 +19,9 @@ pub type Learner {
   last_move: Move = :start,
   returns_since_move: Int = 0,
   silences_in_a_row: Int = 0,
+  // The last rate is last_worth per unit of last_price. Both are 0 until the peer answers an offer.
+  pub readonly last_price: Int = 0,
+  pub readonly last_worth: Int = 0,
 }
 
 pub fn Learner.new(settings: Settings) -> Learner {
@@ -38,6 +41,11 @@ pub fn Learner.learn(edit self, round: Round) {
   if known == 0 { @returns = [] }
   if is_whole or round.received > known { @returns.push(round.received) }
   @floor = if is_whole { 0 } else { known }
+
+  if round.offer > 0 and round.received > 0 {
+    @last_price = round.offer
+    @last_worth = max(round.received, @expected_return())
+  }
 
   if round.received > 0 {
     @silences_in_a_row = 0

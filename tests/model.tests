@@ -150,6 +150,8 @@ fn Both.expect_same_state(self) {
     expect @slots.is_connected(name) == peer.is_connected
     expect record.asking_level() == @model.level_of(name)
     expect record.expected_return() == @model.return_of(name)
+    expect (record.last_answer?.price else 0) == peer.learner.last_price
+    expect (record.last_answer?.worth else 0) == peer.learner.last_worth
 
     // A record only learns of an offer when its round ends.
     if peer.this_round.offer == 0 {
