@@ -1,11 +1,6 @@
 # Notes
 
 ## Open questions about the spec
-- **May a trial displace partners?** Here it never does. So while poor partners fill the
-  capacity, a better peer that asks for more than the saved share is never found, and is lost for
-  good after a stop. With the defaults and a capacity of 100, two silent rounds raise a partner that
-  asks 70 past the 80 that partners share, and the return falls from 951 a round to 8. The
-  alternative is to give a rare trial its whole level first, which free riders would get too.
 - **How soon should idle capacity go to a trial?** Here only in a peer's 1st, 2nd, 4th, 8th… trial,
   even if nothing was spare in the earlier ones. So a stranger that asks for more than the share,
   and was tried through 1,600 tight rounds, waits 1,469 more beside idle capacity. The alternative
@@ -36,10 +31,12 @@
 2. A trial lasts its full term, unless the peer leaves.
 3. A trial goes to the eligible peer that has waited longest.
 4. Nobody erases a record by reconnecting, or changes a last price or a last rate that way.
-5. My capacity goes first to the peers that give back the most per unit, and a peer that gives back
-   nothing gets only trials.
+5. Apart from the trial, my capacity goes first to the peers that give back the most per unit, and a
+   peer that gives back nothing gets only trials.
 6. A steady partner is offered less, and one that stops is offered more.
 7. A peer isn't marked down for a round in which it was offered less than it asks, or nothing.
+8. A partner gives way only to a peer that has answered an offer, and at a better rate than the
+   partner's.
 
 ## Other rules that a user would notice
 - Peers with the same return per unit, or the same wait, are taken in the order that they first joined.
@@ -54,7 +51,9 @@
 - A gift from a peer that has no offer ends its run of silent rounds, but doesn't count toward a cut.
 - A silent round that's short of a stop doesn't restart the count of returns toward a cut.
 - Only the latest cut can be undone. Once a peer has been steady at `min_offer`, a stop gets a raise.
-- A peer that gives something during its trial may use spare capacity for the rest of that term.
+- A partner that gives way keeps its offer after all if it fits in what the trial leaves. It's then
+  listed after the trial.
+- A last price can be below `min_offer`, if the peer answered a trial that small.
 - A peer that reciprocates a trial offer below its asking level has its level lowered to that offer
   at once, or to `min_offer`.
 - A peer with an offer and no report counts as having given nothing, even if it has left.

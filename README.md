@@ -64,13 +64,19 @@ don't deliver still counts against a silent peer. Records are only in memory, an
 3. **Partners.** Peers with a return are ranked by return per unit asked, and each that fits gets
    its asking level. A share of capacity is held back for the trial.
 4. **Trial.** Of the other connected peers, the one that has waited longest gets a term. It's offered
-   its asking level, up to the saved share. Its 1st, 2nd, 4th, 8th… trial since it last gave anything
-   may also use what the partners left.
-5. What the trial doesn't need goes to more partners. What nobody needs isn't offered.
+   its asking level, up to the saved share. In a *full turn* it may also use what the partners left.
+   That's its 1st, 2nd, 4th, 8th… trial since it last gave anything, and the rest of a trial in
+   which it gives.
+5. **Giving way.** In a full turn, a peer that has answered before *needs* its last price or its
+   asking level, whichever is less. If the partners left less, those whose return per unit is below
+   its last rate give way, worst first, until there's enough, and it's offered just what it needs.
+   If all of them together wouldn't free enough, none does. A partner that gives way isn't marked
+   down, and can't have that round's trial.
+6. What the trial doesn't need goes to more partners. What nobody needs isn't offered.
 
 **Set `trial_percent` so that the share covers the most that a good peer asks.** While partners fill
-the rest of the capacity, a peer that asks for more than the share isn't found. Nor is it won back
-if a few silent rounds cost it its place as a partner.
+the capacity, a peer that asks for more than the saved share isn't found if it has never answered an
+offer, and isn't won back if it now asks for more than its last price.
 
 | Setting | Default | Meaning |
 |-|-|-|

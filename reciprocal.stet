@@ -214,11 +214,10 @@ pub fn Slots.next_round(edit self, capacity: Units) -> List<Offer<Id>> {
   if @trial is none { @start_trial() }
   spec newcomer = if old @trial is none { @trial?.peer } else { none }
   prove @counts_trial(newcomer, closed)
-  var room = capacity - offers.sum(offer => offer.amount)
-  if @serve_trial(saved, room) is some(offer) {
-    room -= offer.amount
-    offers.push(offer)
-  }
+  room = capacity - offers.sum(offer => offer.amount)
+  limit = @make_way(edit offers, room) else if @may_trial_use_spare() { room } else { saved }
+  if @serve_trial(limit) is some(offer) { offers.push(offer) }
+  left = capacity - offers.sum(offer => offer.amount)
 
   prove every offer in offers { offer.is_trial or @is_fair_price(offer) }
   prove every offer in offers {
@@ -231,18 +230,18 @@ pub fn Slots.next_round(edit self, capacity: Units) -> List<Offer<Id>> {
 
   prove @counts_trial(newcomer, closed)
   prove every offer in offers {
-    if offer.is_trial { @is_trial_price(offer, capacity, capacity - room) }
+    if offer.is_trial { @is_trial_price(offer, capacity, capacity - left) }
   }
 
   // What the trial doesn't need may be enough for more partners.
-  more = @serve_partners(room)
+  more = @serve_partners(left)
   prove every offer in offers {
     if offer.is_trial and old @trial is none { @has_waited_longest(offer.peer) }
   }
 
   prove @counts_trial(newcomer, closed)
   spec total = (offers + more).sum(offer => offer.amount)
-  prove capacity - room <= total <= capacity
+  prove capacity - left <= total <= capacity
   prove every offer in offers {
     if offer.is_trial { @is_trial_price(offer, capacity, total) }
   }

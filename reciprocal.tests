@@ -30,6 +30,10 @@ fn play(edit slots: Slots<Text>, capacity: Units, generous: [Str] = []) -> Text 
     )
   }
 
+  shown(offers)
+}
+
+fn shown(offers: [Offer<Text>]) -> Text {
   offers
     .map(offer => "{offer.peer}={offer.amount}{if offer.is_trial { "?" } else { "" }}")
     .join(" ")
@@ -239,4 +243,91 @@ test "a free rider that starts to give becomes a partner at what it was offered"
   expect play(edit slots, 100, ["ann"]) == "ann=20?"
   for _ in 0..2 { _ = play(edit slots, 100, ["ann"]) }
   expect play(edit slots, 100) == "ann=20"
+}
+
+// Ann is alone for two rounds, and only gives in the first. The others then join with a gift, and
+// give as much for each offer. Returns the offers of round 3 and those after it, at each capacity.
+fn after_ann_stops(ann_gives: Units, others: [(Str, Units)], capacities: [Units]) -> List<Text> {
+  var slots = Slots<Text>.new(Settings {
+    first_offer: 40,
+    trial_rounds: 1,
+    memory_rounds: 1,
+    steady_rounds: 100,
+    stop_rounds: 100,
+  })
+
+  slots.join("ann")
+  expect shown(slots.next_round(100)) == "ann=40?"
+  slots.report("ann", given: 40, received: ann_gives)
+  expect play(edit slots, 100) == if ann_gives > 0 { "ann=40" } else { "ann=40?" }
+  for (peer, gift) in others {
+    slots.join(peer)
+    slots.report(peer, given: 0, received: gift)
+  }
+
+  capacities.map(capacity => {
+    offers = slots.next_round(capacity)
+    for offer in offers {
+      received = others.first_where(((peer, _)) => peer == offer.peer)?.1 else 0
+      slots.report(offer.peer, given: offer.amount, received)
+    }
+
+    shown(offers)
+  })
+}
+
+test "a partner gives way in a better peer's 1st, 2nd and 4th trial since it gave" {
+  way = "bo=40 ann=40?"
+  no_way = "bo=40 cy=40 ann=20?"
+  expect after_ann_stops(400, [("bo", 80), ("cy", 40)], [100; 5]) == [way, way, no_way, way, no_way]
+}
+
+test "the worst partner gives way, and not the latest" {
+  expect after_ann_stops(400, [("bo", 40), ("cy", 800)], [100]) == ["cy=40 ann=40?"]
+}
+
+test "nobody gives way to a peer that only ties, or has never answered" {
+  (ann_gives, bo_gives, cy_gives) = each((400, 400, 400), (0, 80, 40))
+  rounds = after_ann_stops(ann_gives, [("bo", bo_gives), ("cy", cy_gives)], [100; 5])
+  expect rounds == List.filled(5, "bo=40 cy=40 ann=20?")
+}
+
+test "nobody gives way if the trial has enough without that" {
+  expect after_ann_stops(400, [("bo", 80), ("cy", 40)], [120]) == ["bo=40 cy=40 ann=40?"]
+}
+
+// Ann has answered 50 with 500, and then asks 100. Each of the others has answered a trial at
+// its own price. Returns the offers as Ann's first trial begins.
+fn with_ann_outbid(others: [(Str, Positive, Units)], capacity: Units) -> Text {
+  var slots = Slots<Text>.new(Settings {
+    first_offer: 50,
+    trial_rounds: 1,
+    stop_rounds: 1,
+    raise_percent: 100,
+  })
+
+  for (peer, price, gives) in others {
+    slots.join(peer)
+    expect shown(slots.next_round(price)) == "{peer}={price}?"
+    slots.report(peer, given: price, received: gives)
+    slots.leave(peer)
+  }
+
+  slots.join("ann")
+  _ = slots.next_round(50)
+  slots.report("ann", given: 50, received: 500)
+  expect play(edit slots, 100) == "ann=50"
+  for (peer, _, _) in others { slots.join(peer) }
+  shown(slots.next_round(capacity))
+}
+
+test "a trial that partners give way to gets just its last price, and the rest is used" {
+  // Cy and then Bo give way, which leaves enough for Cy after all.
+  offers = with_ann_outbid([("al", 20, 900), ("bo", 30, 60), ("cy", 5, 5)], 80)
+  expect offers == "al=20 ann=50? cy=5"
+}
+
+test "nobody gives way if all of the poorer partners wouldn't free enough" {
+  expect with_ann_outbid([("al", 40, 900), ("bo", 10, 10)], 89) == "al=40 bo=10 ann=39?"
+  expect with_ann_outbid([("al", 40, 900), ("bo", 10, 10)], 90) == "al=40 ann=50?"
 }

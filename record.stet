@@ -62,6 +62,11 @@ internal fn Record.may_use_spare(self) -> Bool {
   @trials_since_return.count_ones() <= 1
 }
 
+// Whether this peer's return per unit is strictly below the rate of another's answer.
+internal fn Record.is_outbid_by(self, answer: Answer) -> Bool {
+  i128(@expected_return()) * answer.price < i128(answer.worth) * @asking_level()
+}
+
 // Learns from the round, and clears its amounts. It makes no difference whether the peer is still
 // connected, or it could escape a bad round by leaving.
 internal fn Record.close_round(edit self, settings: Settings) {

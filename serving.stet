@@ -160,19 +160,37 @@ fn Slots.longest_waiting(self) -> Id? {
   longest
 }
 
-// The room is all that the partners have left, which includes the saved share.
-fn Slots.serve_trial(edit self, saved: Positive, room: Positive) -> Offer<Id>? {
-  require saved <= room
+// If the trial's peer needs more than the room that the partners have left, withdraws the offers of
+// the worst until it fits, and returns what it needs. Returns none if nobody gives way.
+fn Slots.make_way(edit self, edit partners: List<Offer<Id>>, room: Positive) -> Positive? {
+  record = @records[try @trial?.peer]
+  answer = try record.last_answer
+  need = min(answer.price, record.asking_level())
+  if not record.may_use_spare() or need <= room { return none }
 
+  // The partners are in order, best first.
+  var kept = partners.size, shortfall = need - room
+  while shortfall > 0 {
+    if kept == 0 or not @records[partners[kept - 1].peer].is_outbid_by(answer) { return none }
+    kept -= 1
+    shortfall -= partners[kept].amount
+  }
+
+  for offer in partners.split_off(kept) { @records[offer.peer].offer = 0 }
+  need
+}
+
+fn Slots.may_trial_use_spare(self) -> Bool {
+  @trial is some(trial) and @records[trial.peer].may_use_spare()
+}
+
+fn Slots.serve_trial(edit self, limit: Positive) -> Offer<Id>? {
   claim @settings == old @settings and @counts_trial(none, old self)
   claim if old @trial is some(trial) {
     result is some(offer)
       and offer.peer == trial.peer
       and offer.is_trial
-      and offer.amount == min(
-        @records[trial.peer].asking_level(),
-        if @records[trial.peer].has_spare_turn() { room } else { saved },
-      )
+      and offer.amount == min(@records[trial.peer].asking_level(), limit)
       and @owes(trial.peer, trial.rounds_left - 1)
       and @keeps_all_but(old self, trial.peer)
       and @has_made(offer)
@@ -183,7 +201,7 @@ fn Slots.serve_trial(edit self, saved: Positive, room: Positive) -> Offer<Id>? {
 
   Trial { peer, rounds_left } = try @trial.take()
   edit record = @records[peer]
-  record.offer = min(record.asking_level(), if record.may_use_spare() { room } else { saved })
+  record.offer = min(record.asking_level(), limit)
   if rounds_left > 1 { @trial = Trial { peer, rounds_left: rounds_left - 1 } }
   Offer { peer, amount: record.offer, is_trial: true }
 }

@@ -82,8 +82,27 @@ fn Model.add_trial(edit self, edit offers: List<Offer<Name>>, saved: Int, capaci
   // The count is 0 if the peer has given something during this trial.
   count = @peers[peer].trials_since_return
   may_use_spare = [0, 1, 2, 4, 8, 16, 32, 64, 128, 256, 512].has(count)
-  limit = if may_use_spare { capacity - offers.sum(offer => offer.amount) } else { saved }
-  offers.push(Offer { peer, amount: min(@level_of(peer), limit), is_trial: true })
+  left = capacity - offers.sum(offer => offer.amount)
+  var amount = min(@level_of(peer), if may_use_spare { left } else { saved })
+
+  // A peer that has never answered has a last price of 0, so it needs nothing.
+  learner = @peers[peer].learner
+  need = min(learner.last_price, learner.level)
+  poorer = offers.filter(offer => {
+    i128(@return_of(offer.peer)) * learner.last_price < i128(learner.last_worth) * offer.amount
+  })
+
+  if may_use_spare and left < need <= left + poorer.sum(offer => offer.amount) {
+    for _, worst in reverse poorer {
+      if capacity - offers.sum(offer => offer.amount) < need {
+        offers.retain(offer => offer != worst)
+      }
+    }
+
+    amount = need
+  }
+
+  offers.push(Offer { peer, amount, is_trial: true })
 }
 
 fn Model.unserved(self, offers: [Offer<Name>]) -> List<Name> {
