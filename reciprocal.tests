@@ -236,6 +236,21 @@ test "a free rider is offered more than the saved share ever more rarely" {
   expect generous_trials == [2, 4, 8, 16, 32]
 }
 
+test "a stranger is offered its asking level in its next trial after capacity opens up" {
+  var slots = Slots<Text>.new(Settings { first_offer: 30 })
+  slots.join("bo")
+  for _ in 1..=1600 { _ = play(edit slots, 20) }
+  expect [100; 3].map(capacity => play(edit slots, capacity)) == ["bo=20?", "bo=20?", "bo=30?"]
+}
+
+test "a trial uses spare capacity for its whole term if that makes its first offer the largest yet" {
+  var slots = with_strangers(["cy"])
+  terms = [[10, 10, 20], [20, 40, 40], [80, 80, 100], [100; 3], [20; 3], [20; 3], [20; 3], [100; 3]]
+  for term in terms {
+    for amount in term { expect play(edit slots, 100) == "cy={amount}?" }
+  }
+}
+
 test "a free rider that starts to give becomes a partner at what it was offered" {
   var slots = with_strangers(["ann"])
   for _ in 0..60 { _ = play(edit slots, 100) }
