@@ -163,6 +163,21 @@ test "a good partner is served again after a long spell of too little capacity" 
   expect swarm.run(200, capacity: 100) >= 1000 * 200 * 90 / 100
 }
 
+// This shares no rule with the package. However the tight rounds went, one turn each is enough.
+test "a good stranger is found in its next trial once there's capacity for it" (seed: u32) {
+  var rng = random.new(seed)
+  asks = 21 + rng.below(60)
+  var peers = List.filled(1 + rng.below(4), Peer { asks: 1, gives: 0 })
+  peers[rng.below(peers.size)] = Peer { asks, gives: 1000 }
+  settings = Settings { first_offer: asks + rng.below(20), trial_rounds: 1 + rng.below(4) }
+  var swarm = Swarm.new(peers, is_lagging: false, settings)
+  for _ in 0..rng.below(20) {
+    expect swarm.run(1 + rng.below(30), capacity: rng.below(asks)) == 0
+  }
+
+  expect swarm.run((peers.size + 1) * settings.trial_rounds, capacity: 100) > 0
+}
+
 // This shares no rule with the package: it knows what each peer really asks and gives.
 test "a peer that answers every whole offer keeps its return, whatever the capacity" (seed: u32) {
   var rng = random.new(seed), slots = Slots<Int>.new(Settings { first_offer: 30, min_offer: 30 })
