@@ -1,30 +1,12 @@
 # Notes
 
 ## Open questions about the spec
-- **How soon should idle capacity go to a trial?** Here only in a peer's 1st, 2nd, 4th, 8th… trial,
-  even if nothing was spare in the earlier ones. So a stranger that asks for more than the share,
-  and was tried through 1,600 tight rounds, waits 1,469 more beside idle capacity. The alternative
-  is to count only the trials that had spare capacity.
-- **Is there a return too small to pay for?** Here there isn't. A peer that gives 1 unit every third
-  round is raised until it gets all the capacity that better peers leave. The alternative is a
-  setting for the least return per unit.
-- **Should an offer that wasn't delivered count against a peer?** Here it does, so an outage on my
-  side can wipe out every partner's return. If it didn't, a peer that accepts nothing would keep its
-  place for good.
-- **What counts as reciprocating?** Here it's giving back anything at all in a round. So a peer that
-  returns in proportion to what it gets, or gives a token for any offer, is lowered all the way to
-  `min_offer`, and a caller with such peers should set that higher.
-- **Who is eligible for a trial?** Here it's every connected peer that isn't a partner in that
-  round, even one that has never returned anything, since peers change.
-- **Does time away count as waiting?** Here it does: a peer's place in line is part of its record,
-  so reconnecting neither gains nor loses one. So identities that come back after a long time all go
-  ahead of a newer peer that stayed.
-- **What becomes of a trial in a round with no capacity?** Here it's paused, and the peer gets the
-  rest of its term afterward.
-- **May a record ever be dropped?** Here none is, so memory grows with the number of identities
-  seen.
-- **Should records outlast my own restart?** Here they can't be saved, so everyone is a stranger
-  again.
+- **Does the offer that a peer last answered count among those "since the round in which it last
+  gave"?** Here it doesn't. If it did, a peer that answered 90 and was then tried through tight
+  rounds couldn't be offered 90 again until its next 1st, 2nd, 4th, 8th… trial.
+- **Is a trial a step up if the saved share alone covers its first offer?** Here it is, whenever that
+  offer is the largest yet. So if the peer's level doubles during the term, the trial may use what
+  the partners leave.
 
 ## Rules that must always hold
 1. I'm never told to give more than my capacity, and every offer is a whole number of units.
@@ -39,6 +21,11 @@
    partner's.
 
 ## Other rules that a user would notice
+- Every connected peer that isn't a partner is eligible for a trial, even one that has never given.
+- Time away counts as waiting, so reconnecting neither gains nor loses a place in line.
+- A round with no capacity pauses a trial, and the peer gets the rest of its term afterward.
+- Any return at all counts as reciprocating, however small. So a peer that gives a token for any
+  offer is lowered all the way to `min_offer`.
 - Peers with the same return per unit, or the same wait, are taken in the order that they first joined.
 - A peer on trial can't become a partner until its term is over.
 - A trial that ends because its peer left still counts as that peer's turn.

@@ -49,7 +49,8 @@ demo/main.stet is a longer example, which prints how the offers to six peers set
 
 Amounts are whole numbers, and passing a negative one panics. What you give and what you get may be
 in different units. While you can't give anything, pass a capacity of 0, since an offer that you
-don't deliver still counts against a silent peer. Records are only in memory, and can't be saved.
+don't deliver still counts against a silent peer. Records are only in memory. They're never
+dropped, and can't be saved.
 
 ## How it chooses
 
@@ -66,7 +67,8 @@ don't deliver still counts against a silent peer. Records are only in memory, an
 4. **Trial.** Of the other connected peers, the one that has waited longest gets a term. It's offered
    its asking level, up to the saved share. In a *full turn* it may also use what the partners left.
    That's its 1st, 2nd, 4th, 8th… trial since it last gave anything, and the rest of a trial in
-   which it gives.
+   which it gives. So may a *step up*, for its whole term. That's a trial whose first offer, with
+   what the partners left, is larger than any that the peer has had since the round when it last gave.
 5. **Giving way.** In a full turn, a peer that has answered before *needs* its last price or its
    asking level, whichever is less. If the partners left less, those whose return per unit is below
    its last rate give way, worst first, until there's enough, and it's offered just what it needs.
@@ -77,6 +79,8 @@ don't deliver still counts against a silent peer. Records are only in memory, an
 **Set `trial_percent` so that the share covers the most that a good peer asks.** While partners fill
 the capacity, a peer that asks for more than the saved share isn't found if it has never answered an
 offer, and isn't won back if it now asks for more than its last price.
+
+Any return at all counts, so a peer that gives a trickle can collect the idle capacity.
 
 | Setting | Default | Meaning |
 |-|-|-|

@@ -45,6 +45,9 @@ pub type Slots<Id: Key + Copy + Owned> {
   // Nothing is ever removed, so these are in the order that the peers first joined.
   records: Map<Id, Record>,
   pub readonly trial: Trial<Id>? = none,
+  // Whether the latest trial began with a larger offer than any that its peer had had since it last
+  // gave. Such a trial may use what the partners leave, for its whole term.
+  is_trial_a_step_up: Bool = false,
 }
   claim if @trial is some(trial) {
     @records.get(trial.peer) is some(record) and record.is_connected
@@ -211,10 +214,10 @@ pub fn Slots.next_round(edit self, capacity: Units) -> List<Offer<Id>> {
   spec first = offers
   spec ranked = self
   prove offers.count(offer => offer.is_trial) == 0
-  if @trial is none { @start_trial() }
+  room = capacity - offers.sum(offer => offer.amount)
+  if @trial is none { @start_trial(room) }
   spec newcomer = if old @trial is none { @trial?.peer } else { none }
   prove @counts_trial(newcomer, closed)
-  room = capacity - offers.sum(offer => offer.amount)
   limit = @make_way(edit offers, room) else if @may_trial_use_spare() { room } else { saved }
   if @serve_trial(limit) is some(offer) { offers.push(offer) }
   left = capacity - offers.sum(offer => offer.amount)
@@ -295,7 +298,7 @@ spec fn Slots.is_trial_price(self, offer: Offer<Id>, capacity: Int, total: Int) 
   record = @record(offer.peer) else return false
   level = record.asking_level()
   share = (capacity * @settings.trial_percent + 99) / 100
-  if record.has_spare_turn() {
+  if record.has_full_turn() {
     offer.amount == level or (share <= offer.amount < level and total == capacity)
   } else {
     offer.amount == min(level, share)

@@ -233,7 +233,7 @@ test "a free rider is offered more than the saved share ever more rarely" {
     }
   }
 
-  expect generous_trials == [2, 4, 8, 16, 32]
+  expect generous_trials == [2, 3, 4, 8, 16, 32]
 }
 
 test "a stranger is offered its asking level in its next trial after capacity opens up" {
@@ -249,6 +249,27 @@ test "a trial uses spare capacity for its whole term if that makes its first off
   for term in terms {
     for amount in term { expect play(edit slots, 100) == "cy={amount}?" }
   }
+}
+
+test "the offer that a peer last answered isn't among those that a trial has to pass" {
+  var slots = Slots<Text>.new(Settings { first_offer: 90, trial_rounds: 1 })
+  slots.join("ann")
+  expect play(edit slots, 100, ["ann"]) == "ann=90?"
+  rounds = [50, 50, 100].map(capacity => play(edit slots, capacity))
+  expect rounds == ["ann=50?", "ann=50?", "ann=90?"]
+}
+
+test "a trial whose first offer is the largest yet makes no partner give way" {
+  // Ann's return becomes 16, and her last rate 30 for 90. Bo comes in between the two.
+  var slots = with_gifts([("ann", 2)], Settings { first_offer: 90, trial_rounds: 1 })
+  expect play(edit slots, 120, ["ann"]) == "ann=90"
+  for _ in 0..2 { expect play(edit slots, 50) == "ann=50?" }
+  slots.join("bo")
+  slots.report("bo", given: 0, received: 20)
+
+  // Her 3rd trial only gets what Bo leaves, and he gives way to her 4th.
+  expect play(edit slots, 160, ["bo"]) == "bo=90 ann=70?"
+  expect play(edit slots, 160, ["bo"]) == "ann=90?"
 }
 
 test "a free rider that starts to give becomes a partner at what it was offered" {

@@ -22,6 +22,8 @@ pub type Record {
   pub readonly rounds_waited: Size = 0,
   // How many trials the peer has begun since it last gave anything.
   internal trials_since_return: Size = 0,
+  // The largest offer that it has had after the round in which it last gave, or else ever.
+  internal largest_unanswered: Units = 0,
   // The peer's last price and last rate, or none if it has never answered an offer.
   pub readonly last_answer: Answer? = none,
   asking: Asking,
@@ -52,12 +54,12 @@ internal fn Record.is_waiting(self) -> Bool {
   @is_connected and @offer == 0
 }
 
-// Whether the peer's trial may go beyond the saved share, into capacity that no partner is using.
-// Never allowing that would hide a good peer that asks for more than the share, and always allowing
-// it would feed free riders. So it's allowed in the first trial since the peer last gave anything,
-// and then in the 2nd, the 4th, the 8th and so on.
-internal fn Record.may_use_spare(self) -> Bool {
-  claim result == @has_spare_turn()
+// Whether the peer's trial may use capacity that no partner is using, and have poorer partners give
+// way. Never allowing that would hide a good peer that asks for more than the saved share, and
+// always allowing it would feed free riders. So it's allowed in the first trial since the peer last
+// gave anything, and then in the 2nd, the 4th, the 8th and so on.
+internal fn Record.is_in_full_turn(self) -> Bool {
+  claim result == @has_full_turn()
 
   @trials_since_return.count_ones() <= 1
 }
@@ -90,8 +92,10 @@ internal fn Record.close_round(edit self, settings: Settings) {
     @returns.add_if_better(@received, settings.memory_rounds)
   }
 
+  @largest_unanswered = max(@largest_unanswered, @offer)
   if @received > 0 {
     @trials_since_return = 0
+    @largest_unanswered = 0
     @asking.note_return(@offer, settings)
     if @offer > 0 {
       @last_answer = Answer { price: @offer, worth: max(@received, @returns.expected) }
@@ -127,7 +131,7 @@ internal spec fn Record.is_new(self, settings: Settings) -> Bool {
     and @expected_return() == 0
     and @last_answer is none
     and @offer == @given == @received == 0
-    and @rounds_waited == @trials_since_return == 0
+    and @rounds_waited == @trials_since_return == @largest_unanswered == 0
 }
 
 // Whether the record is within the limits that the settings give.
@@ -174,11 +178,13 @@ internal spec fn Record.has_learned(self, before: Record, settings: Settings) ->
     and is_answer_right
     and @is_connected == before.is_connected
     and @given == @received == 0
+    and @largest_unanswered
+      == (if before.received > 0 { 0 } else { max(before.largest_unanswered, before.offer) })
     and @rounds_waited == if before.offer > 0 { 0 } else { before.rounds_waited + 1 }
 }
 
 // Whether the peer has given something during this trial, or it's the 1st, 2nd, 4th and so on.
-internal spec fn Record.has_spare_turn(self) -> Bool {
+internal spec fn Record.has_full_turn(self) -> Bool {
   opaque
   @trials_since_return == 0 or any power in 0..57 { @trials_since_return == 1 << power }
 }

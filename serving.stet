@@ -114,7 +114,8 @@ fn Slots.open_bids(self) -> List<Bid<Id>> {
 
 fn Slots.is_on_trial(self, peer: Id) -> Bool { @trial is some(trial) and trial.peer == peer }
 
-fn Slots.start_trial(edit self) {
+// The room is all that the partners have left, which includes the saved share.
+fn Slots.start_trial(edit self, room: Positive) {
   require @trial is none
 
   claim @settings == old @settings and @only_adds([], old self)
@@ -128,7 +129,9 @@ fn Slots.start_trial(edit self) {
   }
 
   peer = @longest_waiting() else return
-  @records[peer].trials_since_return += 1
+  edit record = @records[peer]
+  record.trials_since_return += 1
+  @is_trial_a_step_up = min(record.asking_level(), room) > record.largest_unanswered
   @trial = Trial { peer, rounds_left: @settings.trial_rounds }
 }
 
@@ -166,7 +169,7 @@ fn Slots.make_way(edit self, edit partners: List<Offer<Id>>, room: Positive) -> 
   record = @records[try @trial?.peer]
   answer = try record.last_answer
   need = min(answer.price, record.asking_level())
-  if not record.may_use_spare() or need <= room { return none }
+  if not record.is_in_full_turn() or need <= room { return none }
 
   // The partners are in order, best first.
   var kept = partners.size, shortfall = need - room
@@ -181,7 +184,7 @@ fn Slots.make_way(edit self, edit partners: List<Offer<Id>>, room: Positive) -> 
 }
 
 fn Slots.may_trial_use_spare(self) -> Bool {
-  @trial is some(trial) and @records[trial.peer].may_use_spare()
+  @trial is some(trial) and (@is_trial_a_step_up or @records[trial.peer].is_in_full_turn())
 }
 
 fn Slots.serve_trial(edit self, limit: Positive) -> Offer<Id>? {

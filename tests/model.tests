@@ -14,6 +14,8 @@ type Peer {
   // The first round in which the peer went without an offer, counting the one that it joined in.
   waiting_since: Int,
   trials_since_return: Int = 0,
+  // Its offer in each round after the one in which it last gave.
+  offers_since_return: List<Int> = [],
 }
 
 type Model {
@@ -22,6 +24,7 @@ type Model {
   peers: Map<Name, Peer> = Map(),
   round: Int = 0,
   trial: Trial<Name>? = none,
+  is_step_up: Bool = false,
 }
 
 fn Model.join(edit self, name: Name) {
@@ -38,7 +41,13 @@ fn Model.next_round(edit self, capacity: Int) -> List<Offer<Name>> {
   @round += 1
   for _, edit peer in @peers {
     peer.learner.learn(peer.this_round)
-    if peer.this_round.received > 0 { peer.trials_since_return = 0 }
+    if peer.this_round.received > 0 {
+      peer.trials_since_return = 0
+      peer.offers_since_return = []
+    } else {
+      peer.offers_since_return.push(peer.this_round.offer)
+    }
+
     peer.this_round = Round {}
   }
 
@@ -71,9 +80,12 @@ fn Model.add_partners(self, edit offers: List<Offer<Name>>, limit: Int) {
 }
 
 fn Model.add_trial(edit self, edit offers: List<Offer<Name>>, saved: Int, capacity: Int) {
+  left = capacity - offers.sum(offer => offer.amount)
   if @trial is none and @unserved(offers).min_by(name => @peers[name].waiting_since) is some(next) {
     @trial = Trial { peer: next, rounds_left: @settings.trial_rounds }
     @peers[next].trials_since_return += 1
+    first_offer = min(@level_of(next), left)
+    @is_step_up = @peers[next].offers_since_return.all(earlier => first_offer > earlier)
   }
 
   Trial { peer, rounds_left } = @trial else return
@@ -81,9 +93,8 @@ fn Model.add_trial(edit self, edit offers: List<Offer<Name>>, saved: Int, capaci
 
   // The count is 0 if the peer has given something during this trial.
   count = @peers[peer].trials_since_return
-  may_use_spare = [0, 1, 2, 4, 8, 16, 32, 64, 128, 256, 512].has(count)
-  left = capacity - offers.sum(offer => offer.amount)
-  var amount = min(@level_of(peer), if may_use_spare { left } else { saved })
+  is_full_turn = [0, 1, 2, 4, 8, 16, 32, 64, 128, 256, 512].has(count)
+  var amount = min(@level_of(peer), if is_full_turn or @is_step_up { left } else { saved })
 
   // A peer that has never answered has a last price of 0, so it needs nothing.
   learner = @peers[peer].learner
@@ -92,7 +103,7 @@ fn Model.add_trial(edit self, edit offers: List<Offer<Name>>, saved: Int, capaci
     i128(@return_of(offer.peer)) * learner.last_price < i128(learner.last_worth) * offer.amount
   })
 
-  if may_use_spare and left < need <= left + poorer.sum(offer => offer.amount) {
+  if is_full_turn and left < need <= left + poorer.sum(offer => offer.amount) {
     for _, worst in reverse poorer {
       if capacity - offers.sum(offer => offer.amount) < need {
         offers.retain(offer => offer != worst)
