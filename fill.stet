@@ -20,6 +20,11 @@ pub fn accept_best<Id: Key + Copy + Owned>(
   claim every bid in result { (old bids).has(bid) }
   claim if (old bids).all_distinct(bid => bid.peer) { result.all_distinct(bid => bid.peer) }
 
+  // They're in order of return per unit.
+  claim every i in 0..result.size {
+    every j in i..result.size { not is_better(result[j], result[i]) }
+  }
+
   // Whatever is left is too little for any other bid.
   claim every bid in old bids {
     result.has(bid) or bid.asking_level + result.sum(each => each.asking_level) > budget
@@ -48,6 +53,10 @@ pub fn accept_best<Id: Key + Copy + Owned>(
     invariant left == budget - accepted.sum(each => each.asking_level)
     invariant every each in accepted { bids[..at].has(each) }
     invariant if bids.all_distinct(each => each.peer) { accepted.all_distinct(each => each.peer) }
+    invariant every i in 0..accepted.size {
+      every j in i..accepted.size { not is_better(accepted[j], accepted[i]) }
+    }
+
     invariant every each in bids[..at] {
       accepted.has(each) or each.asking_level + cost_of_rivals(each, accepted) > budget
     }

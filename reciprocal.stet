@@ -6,7 +6,7 @@
 
 pub module
 
-part serving
+part serving, giving_way, proofs/rounds
 
 // Amounts come from untrusted peers, so a release has to prove that none can cause a panic.
 must only panic explicitly
@@ -141,23 +141,10 @@ pub fn Slots.next_round(edit self, capacity: Units) -> List<Offer<Id>> {
   }
 
   // Nor is such a peer left out unless it doesn't fit beside the trial's share and the partners
-  // that give back at least as much per unit.
-  claim every _, record in @records {
-    if record.is_waiting() and record.expected_return() > 0 {
-      record.asking_level() + @spent_on_rivals(record, result)
-        > capacity - percent_of(capacity, @settings.trial_percent)
-    }
-  }
-
-  // The same goes for a peer whose trial begins, so a trial never takes a partner's place from it.
+  // that give back at least as much per unit. It only has to fit beside more than the share if the
+  // trial's peer needs that, and has answered at a better rate. (With no trial, none is left out.)
   claim every offer in result {
-    if offer.is_trial
-        and old @trial is none
-        and @record(offer.peer) is some(record)
-        and record.expected_return() > 0 {
-      record.asking_level() + @spent_on_rivals(record, result)
-        > capacity - percent_of(capacity, @settings.trial_percent)
-    }
+    if offer.is_trial { @leaves_out_fairly(offer, result, capacity) }
   }
 
   // A trial gets each round that it's owed.
@@ -167,23 +154,23 @@ pub fn Slots.next_round(edit self, capacity: Units) -> List<Offer<Id>> {
       and @owes(trial.peer, trial.rounds_left - 1)
   }
 
-  // A trial is never starved: it's offered the peer's asking level, or at least the saved share.
-  // It only goes beyond that share in a spare turn, and then leaves nothing idle that it could use.
-  claim every offer in result {
-    if offer.is_trial {
-      @is_trial_price(offer, capacity, result.sum(each => each.amount))
+  // The round follows from one choice of partners, made before any of them gives way. That settles
+  // who begins a trial, what it's offered, and who may lose an offer to it.
+  claim if capacity > 0 {
+    any partners: List<Offer<Id>> {
+      @follows_choice(partners, result, capacity, old @trial?.peer)
     }
   }
 
-  // A new trial starts if anyone is left out. It's for a full term, and nobody has waited longer.
+  claim if old @trial is not none { @is_trial_a_step_up == old @is_trial_a_step_up }
+
+  // A new trial starts if anyone is left out. It's for a full term.
   claim if capacity > 0 and not result.any(offer => offer.is_trial) {
     @trial is none and every _, record in @records { not record.is_waiting() }
   }
 
   claim every offer in result {
-    if offer.is_trial and old @trial is none {
-      @owes(offer.peer, @settings.trial_rounds - 1) and @has_waited_longest(offer.peer)
-    }
+    if offer.is_trial and old @trial is none { @owes(offer.peer, @settings.trial_rounds - 1) }
   }
 
   // Each trial is counted once, when it begins, and the count starts again when its peer gives.
@@ -209,77 +196,41 @@ pub fn Slots.next_round(edit self, capacity: Units) -> List<Offer<Id>> {
 
   spec closed = self
   saved = percent_of(capacity, @settings.trial_percent)
-  prove saved == (capacity * @settings.trial_percent + 99) / 100
+  prove saved == @share_of(capacity)
   var offers = @serve_partners(capacity - saved)
-  spec first = offers
+  spec partners = offers
   spec ranked = self
-  prove offers.count(offer => offer.is_trial) == 0
-  room = capacity - offers.sum(offer => offer.amount)
-  if @trial is none { @start_trial(room) }
+  prove @holds(partners)
+  prove @is_best_choice(partners, capacity - saved, old @trial?.peer)
+  if @trial is none { @start_trial(capacity - offers.sum(offer => offer.amount)) }
+  spec started = self
   spec newcomer = if old @trial is none { @trial?.peer } else { none }
   prove @counts_trial(newcomer, closed)
-  limit = @make_way(edit offers, room) else if @may_trial_use_spare() { room } else { saved }
-  if @serve_trial(limit) is some(offer) { offers.push(offer) }
-  left = capacity - offers.sum(offer => offer.amount)
-
-  prove every offer in offers { offer.is_trial or @is_fair_price(offer) }
-  prove every offer in offers {
-    if offer.is_trial and old @trial is none { @has_waited_longest(offer.peer) }
-  }
-
-  prove every peer, record in @records {
-    record.offer == 0 or offers.any(offer => offer.peer == peer)
-  }
-
-  prove @counts_trial(newcomer, closed)
-  prove every offer in offers {
-    if offer.is_trial { @is_trial_price(offer, capacity, capacity - left) }
-  }
-
-  // What the trial doesn't need may be enough for more partners.
-  more = @serve_partners(left)
-  prove every offer in offers {
-    if offer.is_trial and old @trial is none { @has_waited_longest(offer.peer) }
-  }
-
-  prove @counts_trial(newcomer, closed)
-  spec total = (offers + more).sum(offer => offer.amount)
-  prove capacity - left <= total <= capacity
-  prove every offer in offers {
-    if offer.is_trial { @is_trial_price(offer, capacity, total) }
-  }
-
   prove @has_same_history(ranked)
-  prove every offer in offers + more {
-    if offer.is_trial and old @trial is none { newcomer == offer.peer }
-  }
+  prove @holds(partners)
+  prove if newcomer is some(peer) { @is_next_in_line(peer, partners) }
+  proof same_history_same_rates(self, ranked, partners)
+  proof same_history_same_choice(self, ranked, partners, capacity - saved, old @trial?.peer)
+  prove @follows_choice(partners, partners, capacity, old @trial?.peer)
 
-  prove every peer, record in @records {
-    if record.is_waiting() or newcomer == peer {
-      ranked.record(peer) is some(was)
-        and was.is_waiting()
-        and not ranked.is_on_trial(peer)
-        and record.asking_level() == was.asking_level()
-        and record.expected_return() == was.expected_return()
-    }
-  }
-
-  prove every peer, record in @records {
-    @spent_on_rivals(record, offers + more) >= ranked.spent_on_rivals(ranked.records[peer], first)
-  } by {
-    later_offers_keep_rivals(self, ranked, peer, offers + more, first)
-  }
-
-  offers + more
+  // If there's nobody to try, every connected peer is a partner.
+  trial = copy @trial else return offers
+  @serve_the_rest(trial, edit offers, saved, capacity)
+  prove @counts_trial(newcomer, closed)
+  proof same_history_same_choice(self, started, partners, capacity - saved, old @trial?.peer)
+  prove @follows_choice(partners, offers, capacity, old @trial?.peer)
+  offers
 }
 
 // The claims above are written in terms of these definitions, which are never compiled.
 
 // Whether the settings are as they were, and so is every record but this peer's.
 spec fn Slots.keeps_all_but(self, before: Slots<Id>, peer: Id) -> Bool {
-  @settings == before.settings and every other: Id {
-    other == peer or identical(@record(other), before.record(other))
-  }
+  @settings == before.settings
+    and @is_trial_a_step_up == before.is_trial_a_step_up
+    and every other: Id {
+      other == peer or identical(@record(other), before.record(other))
+    }
 }
 
 spec fn Slots.has_made(self, offer: Offer<Id>) -> Bool {
@@ -293,25 +244,139 @@ spec fn Slots.is_fair_price(self, offer: Offer<Id>) -> Bool {
     and offer.amount == record.asking_level()
 }
 
-// Whether a trial's amount is right, in a round whose offers add up to this total.
-spec fn Slots.is_trial_price(self, offer: Offer<Id>, capacity: Int, total: Int) -> Bool {
-  record = @record(offer.peer) else return false
-  level = record.asking_level()
-  share = (capacity * @settings.trial_percent + 99) / 100
-  if record.has_full_turn() {
-    offer.amount == level or (share <= offer.amount < level and total == capacity)
-  } else {
-    offer.amount == min(level, share)
+spec fn Slots.share_of(self, capacity: Int) -> Int {
+  (capacity * @settings.trial_percent + 99) / 100
+}
+
+spec fn Slots.return_of(self, peer: Id) -> Int { @record(peer)?.expected_return() else 0 }
+
+// Whether a round's offers are right, if these partners were chosen first. on_trial is the peer
+// whose trial was already under way, if any.
+spec fn Slots.follows_choice(
+  self,
+  partners: [Offer<Id>],
+  offers: [Offer<Id>],
+  capacity: Int,
+  on_trial: Id?,
+) -> Bool {
+  room = capacity - partners.sum(offer => offer.amount)
+  @is_best_choice(partners, capacity - @share_of(capacity), on_trial) and every offer in offers {
+    if offer.is_trial {
+      @is_trial_price(offer, partners, capacity)
+        and @displaces_fairly(offer, partners, capacity)
+        and if on_trial is none {
+          @is_next_in_line(offer.peer, partners)
+            and @is_trial_a_step_up == @steps_up(offer.peer, room)
+        }
+    }
   }
+}
+
+// Whether each partner keeps its offer, unless they left too little for a trial that outbids it.
+spec fn Slots.displaces_fairly(
+  self,
+  trial: Offer<Id>,
+  partners: [Offer<Id>],
+  capacity: Int,
+) -> Bool {
+  is_short = trial.amount > capacity - partners.sum(offer => offer.amount)
+  every offer in partners {
+    @has_made(offer)
+      or (is_short and @record(offer.peer) is some(record) and @outbids(trial, record))
+  }
+}
+
+// Whether these partners fit in the budget, and any other connected peer with a return, unless it's
+// on trial, doesn't fit beside those that give back at least as much per unit.
+spec fn Slots.is_best_choice(self, partners: [Offer<Id>], budget: Int, on_trial: Id?) -> Bool {
+  partners.sum(offer => offer.amount) <= budget
+    and partners.all_distinct(offer => offer.peer)
+    and (every offer in partners {
+      not offer.is_trial
+        and @is_connected(offer.peer)
+        and @is_fair_price(offer)
+        and on_trial != offer.peer
+    })
+    and every peer, record in @records {
+      if record.is_connected and record.expected_return() > 0 and on_trial != peer {
+        partners.any(offer => offer.peer == peer)
+          or record.asking_level() + @spent_on_rivals(record, partners) > budget
+      }
+    }
+}
+
+// Whether a trial's amount is right, given the partners that were chosen before it.
+spec fn Slots.is_trial_price(self, offer: Offer<Id>, partners: [Offer<Id>], capacity: Int) -> Bool {
+  record = @record(offer.peer) else return false
+  room = capacity - partners.sum(each => each.amount)
+  if @need_to_make_way(record, partners, room) is some(need) {
+    offer.amount == need
+  } else if record.has_full_turn() or @is_trial_a_step_up {
+    offer.amount == min(record.asking_level(), room)
+  } else {
+    offer.amount == min(record.asking_level(), @share_of(capacity))
+  }
+}
+
+// What a peer on trial needs, if the room is too little and the partners below its last rate could
+// free enough.
+spec fn Slots.need_to_make_way(self, record: Record, partners: [Offer<Id>], room: Int) -> Int? {
+  answer = try record.last_answer
+  need = min(answer.price, record.asking_level())
+  is_due = record.has_full_turn() and room < need <= room + @spent_below(answer, partners)
+  if is_due { need } else { none }
+}
+
+// Whether a trial is in a full turn, and is offered just what it needs, and its peer has answered
+// at a better rate than this other peer's.
+spec fn Slots.outbids(self, trial: Offer<Id>, other: Record) -> Bool {
+  @record(trial.peer) is some(record)
+    and record.has_full_turn()
+    and record.last_answer is some(answer)
+    and trial.amount == min(answer.price, record.asking_level())
+    and other.expected_return() * answer.price < answer.worth * other.asking_level()
+}
+
+// Whether each peer with a return that's left out doesn't fit beside its rivals and what the trial
+// may keep from it. That's the saved share, or the trial's offer if the trial outbids it.
+spec fn Slots.leaves_out_fairly(
+  self,
+  trial: Offer<Id>,
+  offers: [Offer<Id>],
+  capacity: Int,
+) -> Bool {
+  every _, record in @records {
+    if record.is_waiting() and record.expected_return() > 0 {
+      spare = capacity - record.asking_level() - @spent_on_rivals(record, offers)
+      spare < @share_of(capacity) or (spare < trial.amount and @outbids(trial, record))
+    }
+  }
+}
+
+// Whether the room makes a first offer larger than any that the peer has had since it last gave.
+spec fn Slots.steps_up(self, peer: Id, room: Int) -> Bool {
+  @record(peer) is some(record) and min(record.asking_level(), room) > record.largest_unanswered
 }
 
 // The total offered to partners that give back at least as much per unit as this peer.
 spec fn Slots.spent_on_rivals(self, record: Record, offers: [Offer<Id>]) -> Int {
   offers.sum(offer => {
-    rival_return = @record(offer.peer)?.expected_return() else 0
-    is_as_good = rival_return * record.asking_level() >= record.expected_return() * offer.amount
-    if is_as_good and not offer.is_trial { offer.amount } else { 0 }
+    is_counted = @is_rival(offer, record) and not offer.is_trial
+    if is_counted { offer.amount } else { 0 }
   })
+}
+
+spec fn Slots.is_rival(self, offer: Offer<Id>, record: Record) -> Bool {
+  @return_of(offer.peer) * record.asking_level() >= record.expected_return() * offer.amount
+}
+
+// The total offered to partners whose return per unit is strictly below an answer's rate.
+spec fn Slots.spent_below(self, answer: Answer, partners: [Offer<Id>]) -> Int {
+  partners.sum(offer => if @is_below(offer, answer) { offer.amount } else { 0 })
+}
+
+spec fn Slots.is_below(self, partner: Offer<Id>, answer: Answer) -> Bool {
+  @return_of(partner.peer) * answer.price < answer.worth * partner.amount
 }
 
 // Whether a peer's trial has exactly this many rounds to come.
@@ -323,8 +388,13 @@ spec fn Slots.owes(self, peer: Id, rounds: Int) -> Bool {
   }
 }
 
-spec fn Slots.has_waited_longest(self, peer: Id) -> Bool {
-  @record(peer) is some(chosen) and every _, other in @records {
-    not other.is_waiting() or other.rounds_waited <= chosen.rounds_waited
-  }
+// Whether this peer has waited longest of those that are connected and aren't among the partners.
+spec fn Slots.is_next_in_line(self, peer: Id, partners: [Offer<Id>]) -> Bool {
+  @record(peer) is some(chosen)
+    and not partners.any(offer => offer.peer == peer)
+    and every other, record in @records {
+      not record.is_connected
+        or record.rounds_waited <= chosen.rounds_waited
+        or partners.any(offer => offer.peer == other)
+    }
 }

@@ -4,6 +4,7 @@ part of reciprocal
 
 fn Slots.close_round(edit self) {
   claim @settings == old @settings and @trial == old @trial
+  claim @is_trial_a_step_up == old @is_trial_a_step_up
   claim every _, record in @records { record.offer == 0 }
   claim every peer, record in @records {
     (old self).record(peer) is some(before)
@@ -24,9 +25,10 @@ fn Slots.close_round(edit self) {
 
 fn Slots.serve_partners(edit self, budget: Units) -> List<Offer<Id>> {
   claim @settings == old @settings and @trial == old @trial
+  claim @is_trial_a_step_up == old @is_trial_a_step_up
   claim @only_adds(result, old self) and @counts_trial(none, old self)
   claim result.sum(offer => offer.amount) <= budget
-  claim result.all_distinct(offer => offer.peer)
+  claim result.all_distinct(offer => offer.peer) and @is_ranked(result)
   claim every offer in result {
     not offer.is_trial and @is_fair_price(offer) and not @is_on_trial(offer.peer)
   }
@@ -64,9 +66,7 @@ fn Slots.serve_partners(edit self, budget: Units) -> List<Offer<Id>> {
   }
 
   // Each offer stands for its bid, so the two lists have the same rivals.
-  prove every at in 0..offers.size {
-    (@record(offers[at].peer)?.expected_return() else 0) == accepted[at].expected_return
-  }
+  prove every at in 0..offers.size { @return_of(offers[at].peer) == accepted[at].expected_return }
 
   prove every peer, record in @records {
     if record.expected_return() > 0 {
@@ -124,6 +124,7 @@ fn Slots.start_trial(edit self, room: Positive) {
     trial.rounds_left == @settings.trial_rounds
       and @records[trial.peer].is_waiting()
       and @has_waited_longest(trial.peer)
+      and @is_trial_a_step_up == @steps_up(trial.peer, room)
   } else {
     every _, record in @records { not record.is_waiting() }
   }
@@ -163,49 +164,125 @@ fn Slots.longest_waiting(self) -> Id? {
   longest
 }
 
-// If the trial's peer needs more than the room that the partners have left, withdraws the offers of
-// the worst until it fits, and returns what it needs. Returns none if nobody gives way.
-fn Slots.make_way(edit self, edit partners: List<Offer<Id>>, room: Positive) -> Positive? {
-  record = @records[try @trial?.peer]
-  answer = try record.last_answer
-  need = min(answer.price, record.asking_level())
-  if not record.is_in_full_turn() or need <= room { return none }
-
-  // The partners are in order, best first.
-  var kept = partners.size, shortfall = need - room
-  while shortfall > 0 {
-    if kept == 0 or not @records[partners[kept - 1].peer].is_outbid_by(answer) { return none }
-    kept -= 1
-    shortfall -= partners[kept].amount
+// Completes a round's offers, which start as those of the partners that were chosen first.
+fn Slots.serve_the_rest(
+  edit self,
+  trial: Trial<Id>,
+  edit offers: List<Offer<Id>>,
+  saved: Positive,
+  capacity: Units,
+) {
+  proved require saved == @share_of(capacity)
+    and offers.sum(offer => offer.amount) <= capacity - saved
+  proved require @trial == trial and @holds(offers) and @is_ranked(offers)
+  proved require every offer in offers {
+    not offer.is_trial and @is_fair_price(offer) and not @is_on_trial(offer.peer)
   }
 
-  for offer in partners.split_off(kept) { @records[offer.peer].offer = 0 }
-  need
-}
-
-fn Slots.may_trial_use_spare(self) -> Bool {
-  @trial is some(trial) and (@is_trial_a_step_up or @records[trial.peer].is_in_full_turn())
-}
-
-fn Slots.serve_trial(edit self, limit: Positive) -> Offer<Id>? {
-  claim @settings == old @settings and @counts_trial(none, old self)
-  claim if old @trial is some(trial) {
-    result is some(offer)
-      and offer.peer == trial.peer
-      and offer.is_trial
-      and offer.amount == min(@records[trial.peer].asking_level(), limit)
-      and @owes(trial.peer, trial.rounds_left - 1)
-      and @keeps_all_but(old self, trial.peer)
-      and @has_made(offer)
-      and @records[trial.peer].has_same_history((old @records)[trial.peer])
-  } else {
-    result is none and identical(self, old self)
+  proved require every peer, record in @records {
+    if record.is_waiting() and record.expected_return() > 0 and not @is_on_trial(peer) {
+      record.asking_level() + @spent_on_rivals(record, offers) > capacity - saved
+    }
   }
 
-  Trial { peer, rounds_left } = try @trial.take()
+  claim @settings == old @settings and @is_trial_a_step_up == old @is_trial_a_step_up
+  claim @has_same_history(old self) and @counts_trial(none, old self)
+  claim @holds(offers) and offers.sum(offer => offer.amount) <= capacity
+  claim offers.count(offer => offer.is_trial) == 1 and @owes(trial.peer, trial.rounds_left - 1)
+  claim offers.any(offer => offer.is_trial and offer.peer == trial.peer)
+  claim every offer in offers {
+    if offer.is_trial {
+      offer.peer == trial.peer
+        and @is_trial_price(offer, old offers, capacity)
+        and @displaces_fairly(offer, old offers, capacity)
+        and @leaves_out_fairly(offer, offers, capacity)
+    } else {
+      @is_fair_price(offer)
+    }
+  }
+
+  claim every _, record in @records {
+    if record.is_waiting() and record.expected_return() > 0 {
+      record.asking_level() > capacity - offers.sum(offer => offer.amount)
+    }
+  }
+
+  spec started = self
+  spec partners = offers
+  room = capacity - offers.sum(offer => offer.amount)
+  may_use_spare = @is_trial_a_step_up or @records[trial.peer].is_in_full_turn()
+  limit = @make_way(trial.peer, edit offers, room) else if may_use_spare { room } else { saved }
+  spec kept = offers
+  spec cleared = self
+  prove offers.count(offer => offer.is_trial) == 0
+  prove offers.sum(offer => offer.amount) + limit <= capacity
+  left = capacity - offers.sum(offer => offer.amount)
+  trial_offer = @serve_trial(trial, limit)
+  budget = left - trial_offer.amount
+  offers.push(trial_offer)
+  spec tried = offers[kept.size]
+  prove @holds(offers) and offers.sum(offer => offer.amount) + budget == capacity
+  prove every offer in offers { offer.is_trial or @is_fair_price(offer) }
+  prove @has_same_history(cleared)
+  prove started.is_trial_price(tried, partners, capacity)
+  prove every peer, record in cleared.records {
+    record.offer == started.records[peer].offer
+      or (tried.amount > room and started.outbids(tried, started.records[peer]))
+  }
+
+  // What the trial doesn't need may be enough for more partners.
+  more = @serve_partners(budget)
+  prove @has_same_history(cleared) and @counts_trial(none, cleared)
+  prove @has_same_history(started) and @counts_trial(none, started)
+  prove @holds(offers + more)
+  prove every offer in offers + more { offer.is_trial or @is_fair_price(offer) }
+  prove every offer in offers + more { not offer.is_trial or offer == tried }
+  proof same_history_same_turn(self, started, tried)
+  prove @is_trial_price(tried, partners, capacity) by {
+    same_history_same_rates(self, started, partners)
+  }
+
+  prove @displaces_fairly(tried, partners, capacity)
+  prove @leaves_out_fairly(tried, offers + more, capacity) by {
+    same_history_same_rates(self, started, kept)
+    prove every peer, record in @records {
+      if record.is_waiting() { cleared.records[peer].is_waiting() and peer != trial.peer }
+    }
+
+    prove every peer, record in @records {
+      if record.is_waiting() and record.expected_return() > 0 {
+        record.asking_level() + @spent_on_rivals(record, more)
+          > capacity - kept.sum(offer => offer.amount) - tried.amount
+      }
+    }
+
+    prove every peer, record in @records {
+      if record.is_waiting() and record.expected_return() > 0 {
+        record.asking_level() + @spent_on_rivals(record, kept) > capacity - saved
+          or (@outbids(tried, record)
+            and @spent_on_rivals(record, kept) == kept.sum(offer => offer.amount))
+      }
+    }
+
+    rivals_add_up(self, kept, tried, more, capacity)
+  }
+
+  offers += more
+}
+
+fn Slots.serve_trial(edit self, trial: Trial<Id>, limit: Positive) -> Offer<Id> {
+  proved require @trial == trial
+
+  claim result.peer == trial.peer and result.is_trial and @has_made(result)
+  claim result.amount == min(@records[trial.peer].asking_level(), limit)
+  claim @owes(trial.peer, trial.rounds_left - 1) and @counts_trial(none, old self)
+  claim @keeps_all_but(old self, trial.peer)
+  claim @records[trial.peer].has_same_history((old @records)[trial.peer])
+
+  Trial { peer, rounds_left } = trial
+  @trial = if rounds_left > 1 { Trial { peer, rounds_left: rounds_left - 1 } } else { none }
   edit record = @records[peer]
   record.offer = min(record.asking_level(), limit)
-  if rounds_left > 1 { @trial = Trial { peer, rounds_left: rounds_left - 1 } }
   Offer { peer, amount: record.offer, is_trial: true }
 }
 
@@ -252,21 +329,27 @@ spec fn Slots.is_open(self, bid: Bid<Id>) -> Bool {
     and bid.asking_level == record.asking_level()
 }
 
-proof fn later_offers_keep_rivals<Id: Key + Copy + Owned>(
-  now: Slots<Id>,
-  before: Slots<Id>,
-  peer: Id,
-  offers: [Offer<Id>],
-  first: [Offer<Id>],
-) {
-  require now.has_same_history(before), now.records.has(peer)
-  require first.size <= offers.size, offers[..first.size] == first
+spec fn Slots.has_waited_longest(self, peer: Id) -> Bool {
+  @record(peer) is some(chosen) and every _, other in @records {
+    not other.is_waiting() or other.rounds_waited <= chosen.rounds_waited
+  }
+}
 
-  claim now.spent_on_rivals(now.records[peer], offers)
-    >= before.spent_on_rivals(before.records[peer], first)
+// Whether these are all of the offers that the records hold.
+spec fn Slots.holds(self, offers: [Offer<Id>]) -> Bool {
+  offers.all_distinct(offer => offer.peer)
+    and (every offer in offers { @is_connected(offer.peer) and @has_made(offer) })
+    and every peer, record in @records {
+      record.offer == 0 or offers.any(offer => offer.peer == peer)
+    }
+}
 
-  prove every offer in first {
-    (now.record(offer.peer)?.expected_return() else 0)
-      == (before.record(offer.peer)?.expected_return() else 0)
+// Whether the partners are in order of return per unit, best first.
+spec fn Slots.is_ranked(self, partners: [Offer<Id>]) -> Bool {
+  every i in 0..partners.size {
+    every j in i..partners.size {
+      @return_of(partners[i].peer) * partners[j].amount
+        >= @return_of(partners[j].peer) * partners[i].amount
+    }
   }
 }

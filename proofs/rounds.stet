@@ -1,0 +1,189 @@
+// Lemmas for the proofs about a round's offers.
+
+part of reciprocal
+
+// Making and withdrawing offers doesn't change how peers compare.
+proof fn same_history_same_rates<Id: Key + Copy + Owned>(
+  now: Slots<Id>,
+  before: Slots<Id>,
+  offers: [Offer<Id>],
+) {
+  require now.has_same_history(before)
+
+  claim if before.is_ranked(offers) { now.is_ranked(offers) }
+  claim every peer, record in now.records {
+    before.record(peer) is some(was)
+      and now.spent_on_rivals(record, offers) == before.spent_on_rivals(was, offers)
+  }
+
+  claim every answer: Answer {
+    now.spent_below(answer, offers) == before.spent_below(answer, offers)
+  }
+
+  prove every offer in offers { now.return_of(offer.peer) == before.return_of(offer.peer) }
+}
+
+// Nor does it change who should be a partner, or who is next in line.
+proof fn same_history_same_choice<Id: Key + Copy + Owned>(
+  now: Slots<Id>,
+  before: Slots<Id>,
+  partners: [Offer<Id>],
+  budget: Int,
+  on_trial: Id?,
+) {
+  require now.has_same_history(before), before.is_best_choice(partners, budget, on_trial)
+
+  claim now.is_best_choice(partners, budget, on_trial)
+  claim every peer: Id {
+    if before.is_next_in_line(peer, partners) { now.is_next_in_line(peer, partners) }
+  }
+
+  same_history_same_rates(now, before, partners)
+}
+
+// Nor does it change what a trial may do.
+proof fn same_history_same_turn<Id: Key + Copy + Owned>(
+  now: Slots<Id>,
+  before: Slots<Id>,
+  trial: Offer<Id>,
+) {
+  require now.has_same_history(before), now.counts_trial(none, before), now.records.has(trial.peer)
+
+  claim now.records[trial.peer].has_full_turn() == before.records[trial.peer].has_full_turn()
+  claim every peer, record in now.records {
+    now.outbids(trial, record) == before.outbids(trial, before.records[peer])
+  }
+
+  prove identical(
+    now.records[trial.peer].trials_since_return,
+    before.records[trial.peer].trials_since_return,
+  )
+}
+
+// A peer's rivals are those among the partners that kept their offers, and among those added later.
+proof fn rivals_add_up<Id: Key + Copy + Owned>(
+  slots: Slots<Id>,
+  kept: [Offer<Id>],
+  tried: Offer<Id>,
+  more: [Offer<Id>],
+  capacity: Int,
+) {
+  require every _, record in slots.records {
+    if record.is_waiting() and record.expected_return() > 0 {
+      record.asking_level() + slots.spent_on_rivals(record, more)
+          > capacity - kept.sum(offer => offer.amount) - tried.amount
+        and (record.asking_level() + slots.spent_on_rivals(record, kept)
+            > capacity - slots.share_of(capacity)
+          or (slots.outbids(tried, record)
+            and slots.spent_on_rivals(record, kept) == kept.sum(offer => offer.amount)))
+    }
+  }
+
+  claim slots.leaves_out_fairly(tried, kept + [tried] + more, capacity)
+
+  prove every _, record in slots.records {
+    slots.spent_on_rivals(record, more) >= 0
+      and slots.spent_on_rivals(record, kept + [tried] + more)
+        >= slots.spent_on_rivals(record, kept) + slots.spent_on_rivals(record, more)
+  }
+}
+
+// The partners that give way all count toward what could be freed.
+proof fn the_worst_are_below<Id: Key + Copy + Owned>(
+  slots: Slots<Id>,
+  partners: [Offer<Id>],
+  kept: Int,
+  answer: Answer,
+) {
+  require 0 <= kept <= partners.size,
+    every offer in partners[kept..] { slots.is_below(offer, answer) }
+
+  claim slots.spent_below(answer, partners)
+    == slots.spent_below(answer, partners[..kept]) + partners[kept..].sum(offer => offer.amount)
+  claim slots.spent_below(answer, partners[..kept]) >= 0
+
+  prove partners == partners[..kept] + partners[kept..]
+}
+
+// If a partner isn't below an answer's rate, nor is any that's ranked above it.
+proof fn only_the_worst_are_below<Id: Key + Copy + Owned>(
+  slots: Slots<Id>,
+  partners: [Offer<Id>],
+  kept: Int,
+  answer: Answer,
+) {
+  require 0 <= kept <= partners.size,
+    every offer in partners[kept..] { slots.is_below(offer, answer) }
+  require slots.is_ranked(partners), kept == 0 or not slots.is_below(partners[kept - 1], answer)
+
+  claim slots.spent_below(answer, partners) == partners[kept..].sum(offer => offer.amount)
+
+  the_worst_are_below(slots, partners, kept, answer)
+  prove every at in 0..kept { not slots.is_below(partners[at], answer) } by {
+    rates_are_ordered(
+      slots.return_of(partners[at].peer),
+      partners[at].amount,
+      slots.return_of(partners[kept - 1].peer),
+      partners[kept - 1].amount,
+      answer.worth,
+      answer.price,
+    )
+  }
+
+  prove slots.spent_below(answer, partners[..kept]) == 0
+}
+
+// If one of a peer's rivals gives way, then the peer is outbid too, and those who stay are all
+// rivals.
+proof fn rivals_are_kept<Id: Key + Copy + Owned>(
+  slots: Slots<Id>,
+  partners: [Offer<Id>],
+  kept: Int,
+  answer: Answer,
+  record: Record,
+) {
+  require 0 <= kept <= partners.size,
+    every offer in partners[kept..] { slots.is_below(offer, answer) }
+  require slots.is_ranked(partners), every offer in partners { not offer.is_trial }
+
+  claim if partners[kept..].any(offer => slots.is_rival(offer, record)) {
+    record.is_outbid_by(answer)
+      and slots.spent_on_rivals(record, partners[..kept])
+        == partners[..kept].sum(offer => offer.amount)
+  } else {
+    slots.spent_on_rivals(record, partners[..kept]) == slots.spent_on_rivals(record, partners)
+  }
+
+  prove partners == partners[..kept] + partners[kept..]
+
+  if partners[kept..].find_where(offer => slots.is_rival(offer, record)) is some(found) {
+    rival = partners[kept + found]
+    rates_are_ordered(
+      slots.return_of(rival.peer),
+      rival.amount,
+      record.expected_return(),
+      record.asking_level(),
+      answer.worth,
+      answer.price,
+    )
+    prove every at in 0..kept { slots.is_rival(partners[at], record) } by {
+      rates_are_ordered(
+        slots.return_of(partners[at].peer),
+        partners[at].amount,
+        slots.return_of(rival.peer),
+        rival.amount,
+        record.expected_return(),
+        record.asking_level(),
+      )
+    }
+  } else {
+    prove slots.spent_on_rivals(record, partners[kept..]) == 0
+  }
+}
+
+// Each rate is a return and a price.
+proof fn rates_are_ordered(a: Int, a_price: Int, b: Int, b_price: Int, c: Int, c_price: Int) {
+  require a_price > 0, b_price > 0, c_price > 0
+
+  claim if a * b_price >= b * a_price and b * c_price >= c * b_price { a * c_price >= c * a_price }
+}
