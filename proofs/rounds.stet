@@ -53,11 +53,6 @@ proof fn same_history_same_turn<Id: Key + Copy + Owned>(
   claim every peer, record in now.records {
     now.outbids(trial, record) == before.outbids(trial, before.records[peer])
   }
-
-  prove identical(
-    now.records[trial.peer].trials_since_return,
-    before.records[trial.peer].trials_since_return,
-  )
 }
 
 // A peer's rivals are those among the partners that kept their offers, and among those added later.
@@ -80,12 +75,6 @@ proof fn rivals_add_up<Id: Key + Copy + Owned>(
   }
 
   claim slots.leaves_out_fairly(tried, kept + [tried] + more, capacity)
-
-  prove every _, record in slots.records {
-    slots.spent_on_rivals(record, more) >= 0
-      and slots.spent_on_rivals(record, kept + [tried] + more)
-        >= slots.spent_on_rivals(record, kept) + slots.spent_on_rivals(record, more)
-  }
 }
 
 // The partners that give way all count toward what could be freed.
@@ -101,8 +90,6 @@ proof fn the_worst_are_below<Id: Key + Copy + Owned>(
   claim slots.spent_below(answer, partners)
     == slots.spent_below(answer, partners[..kept]) + partners[kept..].sum(offer => offer.amount)
   claim slots.spent_below(answer, partners[..kept]) >= 0
-
-  prove partners == partners[..kept] + partners[kept..]
 }
 
 // If a partner isn't below an answer's rate, nor is any that's ranked above it.
@@ -119,18 +106,6 @@ proof fn only_the_worst_are_below<Id: Key + Copy + Owned>(
   claim slots.spent_below(answer, partners) == partners[kept..].sum(offer => offer.amount)
 
   the_worst_are_below(slots, partners, kept, answer)
-  prove every at in 0..kept { not slots.is_below(partners[at], answer) } by {
-    rates_are_ordered(
-      slots.return_of(partners[at].peer),
-      partners[at].amount,
-      slots.return_of(partners[kept - 1].peer),
-      partners[kept - 1].amount,
-      answer.worth,
-      answer.price,
-    )
-  }
-
-  prove slots.spent_below(answer, partners[..kept]) == 0
 }
 
 // If one of a peer's rivals gives way, then the peer is outbid too, and those who stay are all
@@ -153,37 +128,4 @@ proof fn rivals_are_kept<Id: Key + Copy + Owned>(
   } else {
     slots.spent_on_rivals(record, partners[..kept]) == slots.spent_on_rivals(record, partners)
   }
-
-  prove partners == partners[..kept] + partners[kept..]
-
-  if partners[kept..].find_where(offer => slots.is_rival(offer, record)) is some(found) {
-    rival = partners[kept + found]
-    rates_are_ordered(
-      slots.return_of(rival.peer),
-      rival.amount,
-      record.expected_return(),
-      record.asking_level(),
-      answer.worth,
-      answer.price,
-    )
-    prove every at in 0..kept { slots.is_rival(partners[at], record) } by {
-      rates_are_ordered(
-        slots.return_of(partners[at].peer),
-        partners[at].amount,
-        slots.return_of(rival.peer),
-        rival.amount,
-        record.expected_return(),
-        record.asking_level(),
-      )
-    }
-  } else {
-    prove slots.spent_on_rivals(record, partners[kept..]) == 0
-  }
-}
-
-// Each rate is a return and a price.
-proof fn rates_are_ordered(a: Int, a_price: Int, b: Int, b_price: Int, c: Int, c_price: Int) {
-  require a_price > 0, b_price > 0, c_price > 0
-
-  claim if a * b_price >= b * a_price and b * c_price >= c * b_price { a * c_price >= c * a_price }
 }
