@@ -1,6 +1,16 @@
 # Notes
 
 ## Open questions about the spec
+- **Should a gift renew a peer's right to have partners give way?** Here it does, since trials are
+  counted from when the peer last gave anything, and only an answer changes its last rate. So a
+  former good partner that never answers again, but gives 1 unit between trials, displaces partners
+  in every one. With the peers of a test (it asks 70 of 100, and nine others give 60 for 10), that
+  takes the return from 481 a round to 342 for good. The alternative is to count, for giving way,
+  the trials since the peer last answered.
+- **Should a late answer set the last price?** Here it does. A peer that reacts a round late seems
+  to answer the first round of a cut, so one that asks 70 has a last price of 63 for a few rounds.
+  If it stops just then, it isn't won back. That was so for 6 of 90 stops that were tried. The
+  alternative is to keep the price from before a cut until the cut has held for `stop_rounds`.
 - **Does the offer that a peer last answered count among those "since the round in which it last
   gave"?** Here it doesn't. If it did, a peer that answered 90 and was then tried through tight
   rounds couldn't be offered 90 again until its next 1st, 2nd, 4th, 8th… trial.
@@ -38,8 +48,8 @@
 - A gift from a peer that has no offer ends its run of silent rounds, but doesn't count toward a cut.
 - A silent round that's short of a stop doesn't restart the count of returns toward a cut.
 - Only the latest cut can be undone. Once a peer has been steady at `min_offer`, a stop gets a raise.
-- A partner that gives way keeps its offer after all if it fits in what the trial leaves. It's then
-  listed after the trial.
+- A partner that gives way competes with the other peers for what the trial leaves, so it may keep
+  its offer after all. It's then listed after the trial.
 - A last price can be below `min_offer`, if the peer answered a trial that small.
 - A peer that reciprocates a trial offer below its asking level has its level lowered to that offer
   at once, or to `min_offer`.

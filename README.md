@@ -68,7 +68,8 @@ dropped, and can't be saved.
    its asking level, up to the saved share. In a *full turn* it may also use what the partners left.
    That's its 1st, 2nd, 4th, 8th… trial since it last gave anything, and the rest of a trial in
    which it gives. So may a *step up*, for its whole term. That's a trial whose first offer, with
-   what the partners left, is larger than any that the peer has had since the round when it last gave.
+   what the partners left, is larger than any that the peer has had after the round when it last
+   gave.
 5. **Giving way.** In a full turn, a peer that has answered before *needs* its last price or its
    asking level, whichever is less. If the partners left less, those whose return per unit is below
    its last rate give way, worst first, until there's enough, and it's offered just what it needs.
@@ -76,11 +77,17 @@ dropped, and can't be saved.
    down, and can't have that round's trial.
 6. What the trial doesn't need goes to more partners. What nobody needs isn't offered.
 
-**Set `trial_percent` so that the share covers the most that a good peer asks.** While partners fill
-the capacity, a peer that asks for more than the saved share isn't found if it has never answered an
-offer, and isn't won back if it now asks for more than its last price.
+### Limits
 
-Any return at all counts, so a peer that gives a trickle can collect the idle capacity.
+- While partners fill the capacity, a peer that asks for more than the saved share isn't found if it
+  has never answered an offer, and isn't won back if it now asks for more than its last price. **Set
+  `trial_percent` so that the share covers the most that a good peer asks.**
+- A peer that reacts a round late seems to answer a cut that it then refuses. If it stops just then,
+  its last price is less than it asks.
+- Any return at all counts, so a peer that gives a trickle can collect the idle capacity. If it once
+  answered at a good rate, a small gift between trials also makes each of them a full turn.
+
+### Settings
 
 | Setting | Default | Meaning |
 |-|-|-|
@@ -94,7 +101,7 @@ Any return at all counts, so a peer that gives a trickle can collect the idle ca
 | `memory_rounds` | 8 | How many rounds a return is averaged over. A partner that's silent for this many whole offers is dropped. |
 
 A round looks at every identity that has ever joined. It took about 0.1 ms with a thousand peers,
-and 0.2 s and 270 MB with a million.
+and 0.2 s and 300 MB with a million.
 
 ## What's proved
 
@@ -104,21 +111,26 @@ estimates. The proofs are checked for `Text` identities, and are about calls tha
 **Offers**
 - A round's offers are whole units that add up to no more than its capacity. They go to connected
   peers, one each at most, and a partner is offered exactly its asking level.
-- A connected peer with a return is left out, or begins a trial, only if it doesn't fit beside the
-  trial's share and the partners that give back at least as much per unit. One that's left out
-  doesn't fit in what's left idle either.
+- Partners are first chosen from the capacity less the saved share. A connected peer with a return,
+  unless it's already on trial, is passed over only if it doesn't fit there beside the partners that
+  give back at least as much per unit.
+- A partner gives way only to a peer in a full turn that needs more than the partners left, and has
+  answered an offer at a better rate than the partner's. Even then it keeps its offer if it fits
+  beside that need and the partners that give back at least as much per unit.
+- A connected peer with a return that's left out doesn't fit in what's left idle.
 - A peer that has never given anything is only offered the one trial slot. So is one that has let
   `memory_rounds` offers of its whole asking level go by since it last gave.
 
 **Trials**
 - A peer on trial that doesn't leave gets an offer in each round that has any capacity, until it has
   had its full term.
-- A round with any capacity has a trial if any connected peer is left out. No connected peer that's
-  left out has waited longer than the one whose trial begins. A wait counts from the peer's last
-  offer, or else from when it first joined.
-- A trial is offered its peer's asking level or the saved share, whichever is less, except in the
-  peer's 1st, 2nd, 4th, 8th… trial since it last gave, or once it has given during this one. Then it
-  gets its whole asking level, or else at least the share, with no capacity left idle.
+- A round with any capacity has a trial if any connected peer is left out. A new trial goes to a
+  peer that wasn't chosen as a partner, and no other such peer that's connected has waited longer. A
+  wait counts from the peer's last offer, or else from when it first joined.
+- In a full turn, if the partners left less than the peer needs and those below its last rate could
+  free enough, it's offered exactly what it needs. Otherwise a trial is offered its peer's asking
+  level, up to what the partners left in a full turn or a step up, and up to the saved share in any
+  other.
 
 **Learning**
 - A stranger starts at `first_offer` with no return, and no asking level goes below `min_offer`.
@@ -126,6 +138,8 @@ estimates. The proofs are checked for `Text` identities, and are about calls tha
   nothing. Such a round only counts if the peer gave more than its return.
 - Otherwise a return is the mean, rounded up, of the latest `memory_rounds` rounds that count. It
   starts again when the peer gives after it has fallen to zero.
+- A last price and a last rate are set as "How it chooses" says when a peer answers an offer, and
+  nothing else changes them.
 - Each cut, raise, doubling and undoing of a cut comes in the round, and by the amount, that the
   settings and NOTES.md say. Nothing else changes an asking level. It never rises after a round in
   which the peer gave something, and never falls after one in which it didn't.
@@ -156,5 +170,7 @@ estimates. The proofs are checked for `Text` identities, and are about calls tha
 - That the search works. The proofs show that the estimates follow the rules, and not that they come
   near the truth. Against simulated peers, with and without a round's lag, the offers settle within
   about one cut of the true asking level, and at least 90% of the possible return comes in. Other
-  tests cover lost returns, outages, spells of low capacity and asking levels that move. Nearly all
-  use the default settings, and in each a good peer can be tried at what it asks.
+  tests cover lost returns, outages, spells of low capacity and asking levels that move. Generated
+  ones win back the best partner from a poorer crowd, and find a stranger when capacity opens up,
+  with peers that answer in the same round. Most use the default settings, and in each a good peer
+  can be tried at what it asks.
