@@ -66,8 +66,8 @@ dropped, and can't be saved.
    its asking level. A share of capacity is held back for the trial.
 4. **Trial.** Of the other connected peers, the one that has waited longest gets a term. It's offered
    its asking level, up to the saved share. In a *full turn* it may also use what the partners left.
-   That's its 1st, 2nd, 4th, 8th… trial since it last gave anything, and the rest of a trial in
-   which it gives. So may a *step up*, for its whole term. That's a trial whose first offer, with
+   That's its 1st, 2nd, 4th, 8th… trial since it last answered, and the rest of a trial in
+   which it answers. So may a *step up*, for its whole term. That's a trial whose first offer, with
    what the partners left, is larger than any that the peer has had after the round when it last
    gave.
 5. **Giving way.** In a full turn, a peer that has answered before *needs* its last price or its
@@ -84,8 +84,7 @@ dropped, and can't be saved.
   `trial_percent` so that the share covers the most that a good peer asks.**
 - A peer that reacts a round late seems to answer a cut that it then refuses. If it stops just then,
   its last price is less than it asks.
-- Any return at all counts, so a peer that gives a trickle can collect the idle capacity. If it once
-  answered at a good rate, a small gift between trials also makes each of them a full turn.
+- Any return at all counts, so a peer that gives a trickle can collect the idle capacity.
 
 ### Settings
 

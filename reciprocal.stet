@@ -173,12 +173,12 @@ pub fn Slots.next_round(edit self, capacity: Units) -> List<Offer<Id>> {
     if offer.is_trial and old @trial is none { @owes(offer.peer, @settings.trial_rounds - 1) }
   }
 
-  // Each trial is counted once, when it begins, and the count starts again when its peer gives.
+  // Each trial is counted once, when it begins, and the count starts again when its peer answers.
   claim every peer, record in @records {
     is_beginning = old @trial is none and result.any(offer => offer.is_trial and offer.peer == peer)
     (old self).record(peer) is some(before)
-      and record.trials_since_return
-        == (if before.received > 0 { 0 } else { before.trials_since_return }) + Int(is_beginning)
+      and record.trials_since_answer
+        == (if before.has_answered() { 0 } else { before.trials_since_answer }) + Int(is_beginning)
   }
 
   // Every record is kept, and has learned from the round that ended.

@@ -251,6 +251,22 @@ test "a trial uses spare capacity for its whole term if that makes its first off
   }
 }
 
+test "a gift doesn't restart the count of trials, and still clears the way for a step up" {
+  var slots = Slots<Text>.new(Settings { first_offer: 200, trial_rounds: 2 })
+  slots.join("ann")
+  for _ in 0..4 { expect play(edit slots, 100) == "ann=100?" }
+  expect play(edit slots, 100) == "ann=20?"
+
+  // She makes a gift while her 3rd trial is paused, and the rest of it still isn't a full turn.
+  _ = play(edit slots, 0)
+  slots.report("ann", given: 0, received: 1)
+  expect play(edit slots, 100) == "ann=20?"
+
+  // Her 4th is, and her 5th offers more than any since the gift.
+  rounds = [50, 50, 100, 100, 100].map(capacity => play(edit slots, capacity))
+  expect rounds == ["ann=50?", "ann=50?", "ann=100?", "ann=100?", "ann=20?"]
+}
+
 test "the offer that a peer last answered isn't among those that a trial has to pass" {
   var slots = Slots<Text>.new(Settings { first_offer: 90, trial_rounds: 1 })
   slots.join("ann")
@@ -312,7 +328,7 @@ fn after_ann_stops(ann_gives: Units, others: [(Str, Units)], capacities: [Units]
   })
 }
 
-test "a partner gives way in a better peer's 1st, 2nd and 4th trial since it gave" {
+test "a partner gives way in a better peer's 1st, 2nd and 4th trial since it answered" {
   way = "bo=40 ann=40?"
   no_way = "bo=40 cy=40 ann=20?"
   expect after_ann_stops(400, [("bo", 80), ("cy", 40)], [100; 5]) == [way, way, no_way, way, no_way]

@@ -20,8 +20,8 @@ pub type Record {
   internal received: Units = 0,
   // How many rounds have ended since the peer last had an offer, or else since it first joined.
   pub readonly rounds_waited: Size = 0,
-  // How many trials the peer has begun since it last gave anything.
-  internal trials_since_return: Size = 0,
+  // How many trials the peer has begun since it last answered an offer, or else ever.
+  internal trials_since_answer: Size = 0,
   // The largest offer that it has had after the round in which it last gave, or else ever.
   internal largest_unanswered: Units = 0,
   // The peer's last price and last rate, or none if it has never answered an offer.
@@ -57,11 +57,11 @@ internal fn Record.is_waiting(self) -> Bool {
 // Whether the peer's trial may use capacity that no partner is using, and have poorer partners give
 // way. Never allowing that would hide a good peer that asks for more than the saved share, and
 // always allowing it would feed free riders. So it's allowed in the first trial since the peer last
-// gave anything, and then in the 2nd, the 4th, the 8th and so on.
+// answered an offer, and then in the 2nd, the 4th, the 8th and so on.
 internal fn Record.is_in_full_turn(self) -> Bool {
   claim result == @has_full_turn()
 
-  @trials_since_return.count_ones() <= 1
+  @trials_since_answer.count_ones() <= 1
 }
 
 // Whether this peer's return per unit is strictly below the rate of another's answer.
@@ -84,7 +84,7 @@ internal fn Record.close_round(edit self, settings: Settings) {
   }
 
   claim if (old self).obeys(settings) { @obeys(settings) and @has_learned(old self, settings) }
-  claim @trials_since_return == if old @received > 0 { 0 } else { old @trials_since_return }
+  claim @trials_since_answer == if (old self).has_answered() { 0 } else { old @trials_since_answer }
 
   if @offer >= @asking.level {
     @returns.add(@received, settings.memory_rounds)
@@ -94,10 +94,10 @@ internal fn Record.close_round(edit self, settings: Settings) {
 
   @largest_unanswered = max(@largest_unanswered, @offer)
   if @received > 0 {
-    @trials_since_return = 0
     @largest_unanswered = 0
     @asking.note_return(@offer, settings)
     if @offer > 0 {
+      @trials_since_answer = 0
       @last_answer = Answer { price: @offer, worth: max(@received, @returns.expected) }
     }
   } else if @was_paid() {
@@ -131,7 +131,7 @@ internal spec fn Record.is_new(self, settings: Settings) -> Bool {
     and @expected_return() == 0
     and @last_answer is none
     and @offer == @given == @received == 0
-    and @rounds_waited == @trials_since_return == @largest_unanswered == 0
+    and @rounds_waited == @trials_since_answer == @largest_unanswered == 0
 }
 
 // Whether the record is within the limits that the settings give.
@@ -165,7 +165,7 @@ internal spec fn Record.has_learned(self, before: Record, settings: Settings) ->
     @asking.follows_silence(before.asking, 100, settings)
   }
 
-  is_answer_right = if before.offer > 0 and before.received > 0 {
+  is_answer_right = if before.has_answered() {
     @last_answer is some(answer)
       and answer.price == before.offer
       and answer.worth == max(before.received, @expected_return())
@@ -183,10 +183,13 @@ internal spec fn Record.has_learned(self, before: Record, settings: Settings) ->
     and @rounds_waited == if before.offer > 0 { 0 } else { before.rounds_waited + 1 }
 }
 
-// Whether the peer has given something during this trial, or it's the 1st, 2nd, 4th and so on.
+// Whether the peer has given something for an offer in the round that's under way.
+internal spec fn Record.has_answered(self) -> Bool { @offer > 0 and @received > 0 }
+
+// Whether the peer has answered during this trial, or it's the 1st, 2nd, 4th and so on.
 internal spec fn Record.has_full_turn(self) -> Bool {
   opaque
-  @trials_since_return == 0 or any power in 0..57 { @trials_since_return == 1 << power }
+  @trials_since_answer == 0 or any power in 0..57 { @trials_since_answer == 1 << power }
 }
 
 internal spec fn Record.rounds_until_cut(self) -> Int { @asking.rounds_until_cut }
@@ -205,7 +208,7 @@ internal spec fn Record.adds_report(self, before: Record, given: Int, received: 
 
 // Whether two records differ at most in what making an offer changes.
 internal spec fn Record.has_same_history(self, other: Record) -> Bool {
-  identical(self, Record { ..other, offer: @offer, trials_since_return: @trials_since_return })
+  identical(self, Record { ..other, offer: @offer, trials_since_answer: @trials_since_answer })
 }
 
 internal spec fn Record.has_same_estimates(self, other: Record) -> Bool {

@@ -8,8 +8,8 @@ fn Slots.close_round(edit self) {
   claim every _, record in @records { record.offer == 0 }
   claim every peer, record in @records {
     (old self).record(peer) is some(before)
-      and record.trials_since_return
-        == if before.received > 0 { 0 } else { before.trials_since_return }
+      and record.trials_since_answer
+        == if before.has_answered() { 0 } else { before.trials_since_answer }
   }
 
   claim every peer: Id {
@@ -131,7 +131,7 @@ fn Slots.start_trial(edit self, room: Positive) {
 
   peer = @longest_waiting() else return
   edit record = @records[peer]
-  record.trials_since_return += 1
+  record.trials_since_answer += 1
   @is_trial_a_step_up = min(record.asking_level(), room) > record.largest_unanswered
   @trial = Trial { peer, rounds_left: @settings.trial_rounds }
 }
@@ -317,7 +317,7 @@ spec fn Slots.only_adds(self, offers: [Offer<Id>], before: Slots<Id>) -> Bool {
 spec fn Slots.counts_trial(self, chosen: Id?, before: Slots<Id>) -> Bool {
   every peer, now in @records {
     before.record(peer) is some(was)
-      and now.trials_since_return == was.trials_since_return + Int(chosen == peer)
+      and now.trials_since_answer == was.trials_since_answer + Int(chosen == peer)
   }
 }
 

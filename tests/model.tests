@@ -13,7 +13,7 @@ type Peer {
   this_round: Round = Round {},
   // The first round in which the peer went without an offer, counting the one that it joined in.
   waiting_since: Int,
-  trials_since_return: Int = 0,
+  trials_since_answer: Int = 0,
   // Its offer in each round after the one in which it last gave.
   offers_since_return: List<Int> = [],
 }
@@ -42,7 +42,7 @@ fn Model.next_round(edit self, capacity: Int) -> List<Offer<Name>> {
   for _, edit peer in @peers {
     peer.learner.learn(peer.this_round)
     if peer.this_round.received > 0 {
-      peer.trials_since_return = 0
+      if peer.this_round.offer > 0 { peer.trials_since_answer = 0 }
       peer.offers_since_return = []
     } else {
       peer.offers_since_return.push(peer.this_round.offer)
@@ -83,7 +83,7 @@ fn Model.add_trial(edit self, edit offers: List<Offer<Name>>, saved: Int, capaci
   left = capacity - offers.sum(offer => offer.amount)
   if @trial is none and @unserved(offers).min_by(name => @peers[name].waiting_since) is some(next) {
     @trial = Trial { peer: next, rounds_left: @settings.trial_rounds }
-    @peers[next].trials_since_return += 1
+    @peers[next].trials_since_answer += 1
     first_offer = min(@level_of(next), left)
     @is_step_up = @peers[next].offers_since_return.all(earlier => first_offer > earlier)
   }
@@ -91,8 +91,8 @@ fn Model.add_trial(edit self, edit offers: List<Offer<Name>>, saved: Int, capaci
   Trial { peer, rounds_left } = @trial else return
   @trial = if rounds_left == 1 { none } else { Trial { peer, rounds_left: rounds_left - 1 } }
 
-  // The count is 0 if the peer has given something during this trial.
-  count = @peers[peer].trials_since_return
+  // The count is 0 if the peer has answered during this trial.
+  count = @peers[peer].trials_since_answer
   is_full_turn = [0, 1, 2, 4, 8, 16, 32, 64, 128, 256, 512].has(count)
   var amount = min(@level_of(peer), if is_full_turn or @is_step_up { left } else { saved })
 

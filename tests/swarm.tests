@@ -150,6 +150,36 @@ test "the best partner is won back after any stop, from any poorer crowd" (seed:
   expect swarm.run(100, capacity: 100) >= 10_000 * 100 * 90 / 100
 }
 
+test "gifts between trials don't keep displacing partners" {
+  var slots = Slots<Int>.new(Settings { first_offer: 70 }), total = 0
+  slots.join(0)
+  for round in 1..=1400 {
+    if round == 101 {
+      for id in 1..=9 { slots.join(id) }
+    }
+
+    offers = slots.next_round(100)
+    if round > 300 and not offers.any(offer => offer.peer == 0) {
+      slots.report(0, given: 0, received: 1)
+      if round > 400 { total += 1 }
+    }
+
+    for offer in offers {
+      (asks, gives) = if offer.peer > 0 {
+        (10, 60)
+      } else {
+        (70, if round > 300 { 0 } else { 1000 })
+      }
+
+      received = if offer.amount >= asks { gives } else { 0 }
+      slots.report(offer.peer, given: offer.amount, received)
+      if round > 400 { total += received }
+    }
+  }
+
+  expect total >= 475 * 1000
+}
+
 test "a good partner is served again after a long spell of too little capacity" {
   var swarm = Swarm.new([Peer { asks: 30, gives: 1000 }], is_lagging: each(false, true))
   _ = swarm.run(100, capacity: 100)
