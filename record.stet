@@ -86,19 +86,20 @@ internal fn Record.close_round(edit self, settings: Settings) {
   claim if (old self).obeys(settings) { @obeys(settings) and @has_learned(old self, settings) }
   claim @trials_since_answer == if (old self).has_answered() { 0 } else { old @trials_since_answer }
 
+  received = if settings.weigh_returns and @is_token() { 0 } else { @received }
   if @offer >= @asking.level {
-    @returns.add(@received, settings.memory_rounds)
+    @returns.add(received, settings.memory_rounds)
   } else {
-    @returns.add_if_better(@received, settings.memory_rounds)
+    @returns.add_if_better(received, settings.memory_rounds)
   }
 
   @largest_unanswered = max(@largest_unanswered, @offer)
-  if @received > 0 {
+  if received > 0 {
     @largest_unanswered = 0
     @asking.note_return(@offer, settings)
     if @offer > 0 {
       @trials_since_answer = 0
-      @last_answer = Answer { price: @offer, worth: max(@received, @returns.expected) }
+      @last_answer = Answer { price: @offer, worth: max(received, @returns.expected) }
     }
   } else if @was_paid() {
     // A peer that's giving nothing could be asking for any amount, so its level is doubled.
@@ -117,6 +118,12 @@ internal fn Record.after_round(self, settings: Settings) -> Record {
   var next = self
   next.close_round(settings)
   next
+}
+
+// Whether what the peer gave, per unit of its offer, is strictly below a quarter of its return per
+// unit asked. That's never so without an offer. Multiplying by 4 instead could overflow an i128.
+fn Record.is_token(self) -> Bool {
+  i128(@received) * @asking.level < (i128(@returns.expected) * @offer + 3) / 4
 }
 
 // Whether the peer was offered its asking level, and got most of it. If not, a higher level

@@ -26,6 +26,8 @@ pub data Settings {
   // How many of the latest rounds with a peer its return is averaged over. A partner that gives
   // nothing for this many offers of its whole asking level is dropped.
   memory_rounds: Positive = 8,
+  // Whether it matters how much a peer gives for an offer, and not just that it gives something.
+  weigh_returns: Bool = false,
 } where min_offer <= first_offer
 
 // Rounds up, so that a percentage of a small amount is still at least one unit.

@@ -35,6 +35,16 @@ pub fn Learner.expected_return(self) -> Int {
   max(@floor, if total == 0 { 0 } else { Int((total - 1) / latest.size + 1) })
 }
 
+// The round as the rules see it, in which a token is nothing.
+pub fn Learner.without_token(self, round: Round) -> Round {
+  if not @settings.weigh_returns or round.offer == 0 { return round }
+
+  gave = i128(round.received) * @level
+  due = i128(@expected_return()) * round.offer
+  is_token = gave < due / 4 or (gave == due / 4 and due % 4 > 0)
+  if is_token { Round { ..round, received: 0 } } else { round }
+}
+
 pub fn Learner.learn(edit self, round: Round) {
   known = @expected_return()
   is_whole = round.offer == @level

@@ -40,6 +40,7 @@ fn Model.leave(edit self, name: Name) {
 fn Model.next_round(edit self, capacity: Int) -> List<Offer<Name>> {
   @round += 1
   for _, edit peer in @peers {
+    peer.this_round = peer.learner.without_token(peer.this_round)
     peer.learner.learn(peer.this_round)
     if peer.this_round.received > 0 {
       if peer.this_round.offer > 0 { peer.trials_since_answer = 0 }
@@ -207,7 +208,8 @@ fn compare(settings: Settings, steps: [Step]) {
 type Few = Int where 1 <= it <= 5
 
 test "the offers match the model's" (trial_rounds: Few, trial_fifths: Few, steps: List<Step>) {
-  compare(Settings { first_offer: 10, trial_rounds, trial_percent: trial_fifths * 20 }, steps)
+  settings = Settings { first_offer: 10, trial_rounds, trial_percent: trial_fifths * 20 }
+  compare(Settings { ..settings, weigh_returns: each(false, true) }, steps)
 }
 
 // Generated lists are short, and seldom get as far as a crowd of partners.
@@ -224,10 +226,11 @@ test "the offers match the model's in long runs" (seed: u32, trial_rounds: Few, 
     })
   }
 
-  compare(Settings { first_offer: first_offer * 3, trial_rounds, stop_rounds: 1 }, steps)
+  settings = Settings { first_offer: first_offer * 3, trial_rounds, stop_rounds: 1 }
+  compare(Settings { ..settings, weigh_returns: each(false, true) }, steps)
 }
 
-// Draws every setting, and keeps the counts small enough for a run to pass them many times.
+// Draws every number, and keeps the counts small enough for a run to pass them many times.
 fn random_settings(edit rng: random.Rng) -> Settings {
   min_offer = 1 + rng.below(12)
   Settings {
@@ -247,7 +250,8 @@ fn random_settings(edit rng: random.Rng) -> Settings {
 // Random reports seldom make a peer steady, so these peers answer their offers. Now and then one
 // changes its price, comes or goes, makes a gift, or is given only part of its offer.
 test "the learning matches the model's for peers that react" (seed: u32) {
-  var rng = random.new(seed), both = Both.new(random_settings(edit rng))
+  var rng = random.new(seed)
+  var both = Both.new(Settings { ..random_settings(edit rng), weigh_returns: each(false, true) })
   var prices = List.filled_by(5, _ => rng.below(40))
   for name in Name.all { both.join(name) }
   for _ in 0..200 {
