@@ -2,26 +2,37 @@
 //
 // The level is cut while the peer is steady. When the peer refuses a cut, the cut is undone and the
 // level rests there for a long while, since each refusal costs some rounds of return.
+//
+// With weigh_returns, a review takes the place of each cut. It moves the target, which is what a
+// partner is offered if there's room, and the level is only cut if the target falls below it.
 
-import ./settings { Percent, Positive, Settings, Units, percent_of }
+import ./review { Review }
+import ./settings { Percent, Positive, Settings, Units, lowered, raised }
 
 pub type Asking {
   pub readonly level: Positive,
+  pub readonly target: Positive,
+  previous_review: Review? = none,
   // The level to go back to if the peer refuses the latest cut.
   level_before_cut: Positive? = none,
   pub readonly rounds_until_cut: Positive,
   pub readonly silent_rounds: Units = 0,
 }
+  claim @target >= @level
   claim if @level_before_cut is some(before) { before > @level }
 
 pub fn Asking.new(settings: Settings) -> Asking {
   claim result.is_new(settings)
 
-  Asking { level: settings.first_offer, rounds_until_cut: settings.steady_rounds }
+  Asking {
+    level: settings.first_offer,
+    target: settings.first_offer,
+    rounds_until_cut: settings.steady_rounds,
+  }
 }
 
 // Learns from a round in which the peer gave something. The offer is 0 if it had none.
-pub fn Asking.note_return(edit self, offer: Units, settings: Settings) {
+pub fn Asking.note_return(edit self, offer: Units, received: Positive, settings: Settings) {
   // A peer is never offered more for reciprocating, and a steady one is offered less.
   claim @level <= old @level
   claim @level >= min(old @level, settings.min_offer)
@@ -38,20 +49,26 @@ pub fn Asking.note_return(edit self, offer: Units, settings: Settings) {
     @cut_to(offer, settings)
   } else if @rounds_until_cut > 1 {
     @rounds_until_cut -= 1
+  } else if settings.weigh_returns {
+    review = Review { offer, received }
+    target = review.next_target(@previous_review, settings)
+    @cut_to(target, settings)
+    @target = target
+    @previous_review = review
   } else {
-    @cut_to(@level - percent_of(@level, settings.lower_percent), settings)
+    @cut_to(lowered(@level, settings.lower_percent), settings)
   }
 }
 
+// If the level is no higher than what's wanted, it stays, and no earlier cut can be undone.
 fn Asking.cut_to(edit self, wanted: Units, settings: Settings) {
-  level = max(wanted, settings.min_offer)
-  @rounds_until_cut = settings.steady_rounds
-  if level < @level {
-    @level_before_cut = @level
-    @level = level
-  } else {
-    @level_before_cut = none
-  }
+  before = @level
+  @start_over(min(max(wanted, settings.min_offer), before), settings.steady_rounds)
+  if @level < before { @level_before_cut = before }
+}
+
+fn Asking.start_over(edit self, level: Positive, rounds_until_cut: Positive) {
+  self = Asking { level, target: level, rounds_until_cut }
 }
 
 // Learns from a round in which the peer was paid its level and gave nothing.
@@ -70,14 +87,10 @@ pub fn Asking.note_silence(edit self, raise_percent: Percent, settings: Settings
     return
   }
 
-  @silent_rounds = 0
-  if @level_before_cut.take() is some(before) {
-    @level = before
-    @rounds_until_cut = settings.retest_rounds
+  if @level_before_cut is some(before) {
+    @start_over(before, settings.retest_rounds)
   } else {
-    // No capacity is larger than the largest Int, so the search can end there.
-    @level = @level.saturating_add(percent_of(@level, raise_percent))
-    @rounds_until_cut = settings.steady_rounds
+    @start_over(raised(@level, raise_percent), settings.steady_rounds)
   }
 }
 
@@ -126,8 +139,8 @@ pub spec fn Asking.follows_silence(
   } else if before.level_before_cut is some(level) {
     @starts_at(level, settings.retest_rounds) and @level_before_cut is none
   } else {
-    raised = (before.level * (100 + raise_percent) + 99) / 100
-    @starts_at(min(raised, Int.max_value()), settings.steady_rounds) and @level_before_cut is none
+    wanted = (before.level * (100 + raise_percent) + 99) / 100
+    @starts_at(min(wanted, Int.max_value()), settings.steady_rounds) and @level_before_cut is none
   }
 }
 

@@ -4,8 +4,8 @@ fn levels_after(rounds: Str, settings: Settings = Settings { first_offer: 100 })
   var asking = Asking.new(settings), levels = List<Int>()
   for round in rounds.chars {
     match round {
-      'R' => asking.note_return(asking.level, settings)
-      'G' => asking.note_return(0, settings)
+      'R' => asking.note_return(asking.level, 1, settings)
+      'G' => asking.note_return(0, 1, settings)
       else => asking.note_silence(settings.raise_percent, settings)
     }
 
@@ -61,13 +61,52 @@ test "small levels move by whole units, and stop at min_offer" {
 test "a return for a smaller offer lowers the level at once, and a gift doesn't" {
   settings = Settings { first_offer: 100 }
   var asking = Asking.new(settings)
-  for _ in 0..5 { asking.note_return(0, settings) }
+  for _ in 0..5 { asking.note_return(0, 1, settings) }
   expect asking.level == 100
-  asking.note_return(30, settings)
+  asking.note_return(30, 1, settings)
   expect asking.level == 30
 }
 
 test "a raise stops at the largest Int" {
   most = Int.max_value()
   expect levels_after("SSSS", Settings { first_offer: most - 1 }) == [most - 1, most, most, most]
+}
+
+const weighing = Settings {
+  first_offer: 100,
+  steady_rounds: 1,
+  stop_rounds: 1,
+  weigh_returns: true,
+}
+
+// The level and the target after a peer has matched each of these offers. A 0 is a stop.
+fn after_matching(offers: [Units]) -> (Int, Int) {
+  var asking = Asking.new(weighing)
+  for offer in offers {
+    if offer > 0 {
+      asking.note_return(offer, offer, weighing)
+    } else {
+      asking.note_silence(weighing.raise_percent, weighing)
+    }
+  }
+
+  (asking.level, asking.target)
+}
+
+test "a review cuts the level with the target, and raises only the target" {
+  expect after_matching([100]) == (90, 90)
+  expect after_matching([100, 90]) == (90, 100)
+  expect after_matching([100, 90, 100]) == (90, 120)
+}
+
+test "a stop undoes a review's cut, unless a later review left the level alone" {
+  expect after_matching([100, 0]) == (100, 100)
+  expect after_matching([100, 90, 0]) == (108, 108)
+}
+
+test "a stop, or an answer to less than the level, forgets the target and the previous review" {
+  expect after_matching([100, 90, 100, 0]) == (108, 108)
+  expect after_matching([100, 90, 100, 0, 108]) == (97, 97)
+  expect after_matching([100, 90, 100, 50]) == (50, 50)
+  expect after_matching([100, 90, 100, 50, 50]) == (45, 45)
 }

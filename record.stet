@@ -39,6 +39,10 @@ pub fn Record.asking_level(self) -> Int {
   @asking.level
 }
 
+// What the peer is offered as a partner, if there's room. It's never below the asking level, and is
+// only above it with weigh_returns.
+pub fn Record.target(self) -> Int { @asking.target }
+
 // The estimate of how much the peer gives back in a round.
 pub fn Record.expected_return(self) -> Int {
   claim result == @returns.expected
@@ -96,7 +100,7 @@ internal fn Record.close_round(edit self, settings: Settings) {
   @largest_unanswered = max(@largest_unanswered, @offer)
   if received > 0 {
     @largest_unanswered = 0
-    @asking.note_return(@offer, settings)
+    @asking.note_return(@offer, received, settings)
     if @offer > 0 {
       @trials_since_answer = 0
       @last_answer = Answer { price: @offer, worth: max(received, @returns.expected) }

@@ -27,6 +27,7 @@ pub data Settings {
   // nothing for this many offers of its whole asking level is dropped.
   memory_rounds: Positive = 8,
   // Whether it matters how much a peer gives for an offer, and not just that it gives something.
+  // If so, a token counts as nothing, and a steady peer's offer is reviewed where it would be cut.
   weigh_returns: Bool = false,
 } where min_offer <= first_offer
 
@@ -35,4 +36,11 @@ pub fn percent_of(amount: Units, percent: Percent) -> Units {
   claim amount * percent <= result * 100 < amount * percent + 100
 
   amount / 100 * percent + (amount % 100 * percent).ceil_div(100)
+}
+
+pub fn lowered(amount: Positive, percent: Percent) -> Units { amount - percent_of(amount, percent) }
+
+// No capacity is larger than the largest Int, so a search can end there.
+pub fn raised(amount: Positive, percent: Percent) -> Positive {
+  amount.saturating_add(percent_of(amount, percent))
 }

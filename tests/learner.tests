@@ -11,6 +11,9 @@ type Move = start | cut(Int) | undo | raise
 pub type Learner {
   settings: Settings,
   pub readonly level: Int,
+  pub readonly target: Int,
+  // Each round that brought a review, since the peer last started over.
+  reviews: List<Round> = [],
   // What the peer gave in each round that counts, from when it last started to give.
   returns: List<Int> = [],
   // The best that its return has been since it was last offered its whole level.
@@ -25,7 +28,7 @@ pub type Learner {
 }
 
 pub fn Learner.new(settings: Settings) -> Learner {
-  Learner { settings, level: settings.first_offer }
+  Learner { settings, level: settings.first_offer, target: settings.first_offer }
 }
 
 pub fn Learner.expected_return(self) -> Int {
@@ -59,16 +62,21 @@ pub fn Learner.learn(edit self, round: Round) {
 
   if round.received > 0 {
     @silences_in_a_row = 0
-    if round.offer > 0 { @count_return(round.offer) }
+    if round.offer > 0 { @count_return(round) }
   } else if is_whole and i128(round.given) * 2 > round.offer {
     @count_silence()
   }
 }
 
-fn Learner.count_return(edit self, offer: Int) {
+fn Learner.count_return(edit self, round: Round) {
+  offer = round.offer
   @returns_since_move += 1
   needed = if @last_move is :undo { @settings.retest_rounds } else { @settings.steady_rounds }
   if offer == @level and @returns_since_move < needed { return }
+  if offer >= @level and @settings.weigh_returns {
+    @review(round)
+    return
+  }
 
   wanted = if offer < @level { offer } else { @level - share(@level, @settings.lower_percent) }
   if @level == @settings.min_offer {
@@ -76,6 +84,28 @@ fn Learner.count_return(edit self, offer: Int) {
   } else {
     @move(:cut(@level), max(wanted, @settings.min_offer))
   }
+}
+
+fn Learner.review(edit self, round: Round) {
+  // With no previous review, the round is compared with itself, so the peer doesn't follow.
+  previous = @reviews.last() else round
+  pair = [previous, round].sorted_by(each => each.offer)
+  offered_more = i128(pair[1].offer - pair[0].offer)
+  brought_more = i128(pair[1].received - pair[0].received)
+  follows = offered_more > 0 and brought_more * pair[0].offer * 2 >= offered_more * pair[0].received
+
+  @target = if follows and previous.offer > round.offer {
+    previous.offer
+  } else if follows or round.offer == @settings.min_offer {
+    round.offer + min(share(round.offer, @settings.raise_percent), Int.max_value() - round.offer)
+  } else {
+    max(round.offer - share(round.offer, @settings.lower_percent), @settings.min_offer)
+  }
+
+  @last_move = if @target < @level { :cut(@level) } else { :start }
+  @level = min(@level, @target)
+  @returns_since_move = 0
+  @reviews.push(round)
 }
 
 fn Learner.count_silence(edit self) {
@@ -94,6 +124,8 @@ fn Learner.count_silence(edit self) {
 fn Learner.move(edit self, move: Move, level: Int) {
   @last_move = move
   @level = level
+  @target = level
+  @reviews = []
   @returns_since_move = 0
 }
 

@@ -180,6 +180,7 @@ fn Both.expect_same_state(self) {
     record = @slots.record(name) else panic("a record was lost")
     expect @slots.is_connected(name) == peer.is_connected
     expect record.asking_level() == @model.level_of(name)
+    expect record.target() == peer.learner.target
     expect record.expected_return() == @model.return_of(name)
     expect (record.last_answer?.price else 0) == peer.learner.last_price
     expect (record.last_answer?.worth else 0) == peer.learner.last_worth
