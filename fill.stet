@@ -2,8 +2,17 @@
 
 import ./settings { Positive, Units }
 
-// What a peer is expected to give back in a round, if it's given its asking level.
-pub data Bid<Id: Key + Copy + Owned> { peer: Id, expected_return: Positive, asking_level: Positive }
+pub data Bid<Id: Key + Copy + Owned> {
+  peer: Id,
+  // What the peer is expected to give back in a round, if it's given its asking level.
+  expected_return: Positive,
+  asking_level: Positive,
+  target: Positive,
+} where asking_level <= target
+
+// A bid that was accepted, and what's spent on it.
+pub data Award<Id: Key + Copy + Owned> { bid: Bid<Id>, amount: Positive }
+  where bid.asking_level <= amount <= bid.target
 
 // Whether a gives back more per unit than b. The products are exact, so close ratios never tie.
 fn is_better<Id: Key + Copy + Owned>(a: Bid<Id>, b: Bid<Id>) -> Bool {
@@ -12,28 +21,30 @@ fn is_better<Id: Key + Copy + Owned>(a: Bid<Id>, b: Bid<Id>) -> Bool {
 
 // Returns the accepted bids, best first. A bid that doesn't fit is passed over, since a peer
 // wouldn't reciprocate part of its asking level. Equal bids are taken in the order that they came.
+// Each gets its target, or all that's left if that's less.
 pub fn accept_best<Id: Key + Copy + Owned>(
   take bids: List<Bid<Id>>,
   budget: Units,
-) -> List<Bid<Id>> {
-  claim result.sum(bid => bid.asking_level) <= budget
-  claim every bid in result { (old bids).has(bid) }
-  claim if (old bids).all_distinct(bid => bid.peer) { result.all_distinct(bid => bid.peer) }
+) -> List<Award<Id>> {
+  claim result.sum(award => award.amount) <= budget
+  claim every award in result { (old bids).has(award.bid) }
+  claim if (old bids).all_distinct(bid => bid.peer) { result.all_distinct(award => award.bid.peer) }
 
   // They're in order of return per unit.
   claim every i in 0..result.size {
-    every j in i..result.size { not is_better(result[j], result[i]) }
+    every j in i..result.size { not is_better(result[j].bid, result[i].bid) }
   }
 
   // Whatever is left is too little for any other bid.
   claim every bid in old bids {
-    result.has(bid) or bid.asking_level + result.sum(each => each.asking_level) > budget
+    result.any(award => award.bid == bid)
+      or bid.asking_level + result.sum(each => each.amount) > budget
   }
 
   // A bid is only passed over if it doesn't fit beside those that give back at least as much per
   // unit.
   claim every bid in old bids {
-    result.has(bid) or bid.asking_level + cost_of_rivals(bid, result) > budget
+    result.any(award => award.bid == bid) or bid.asking_level + cost_of_rivals(bid, result) > budget
   }
 
   prove is_strict_weak_order(bids, is_better) by {
@@ -48,24 +59,29 @@ pub fn accept_best<Id: Key + Copy + Owned>(
 
   bids.sort_with(is_better)
   prove bids.sorted(is_better)
-  var accepted = List<Bid<Id>>(), left: Units = budget
+  var accepted = List<Award<Id>>(), left: Units = budget
   for at, bid in bids {
-    invariant left == budget - accepted.sum(each => each.asking_level)
-    invariant every each in accepted { bids[..at].has(each) }
-    invariant if bids.all_distinct(each => each.peer) { accepted.all_distinct(each => each.peer) }
+    invariant left == budget - accepted.sum(each => each.amount)
+    invariant every each in accepted { bids[..at].has(each.bid) }
+    invariant if bids.all_distinct(each => each.peer) {
+      accepted.all_distinct(each => each.bid.peer)
+    }
+
     invariant every i in 0..accepted.size {
-      every j in i..accepted.size { not is_better(accepted[j], accepted[i]) }
+      every j in i..accepted.size { not is_better(accepted[j].bid, accepted[i].bid) }
     }
 
     invariant every each in bids[..at] {
-      accepted.has(each) or each.asking_level + cost_of_rivals(each, accepted) > budget
+      accepted.any(award => award.bid == each)
+        or each.asking_level + cost_of_rivals(each, accepted) > budget
     }
 
-    prove every rival in accepted { not is_better(bid, rival) }
+    prove every rival in accepted { not is_better(bid, rival.bid) }
     prove cost_of_rivals(bid, accepted) == budget - left
     if bid.asking_level <= left {
-      left -= bid.asking_level
-      accepted.push(bid)
+      amount = min(bid.target, left)
+      left -= amount
+      accepted.push(Award { bid, amount })
     }
   }
 
@@ -73,11 +89,12 @@ pub fn accept_best<Id: Key + Copy + Owned>(
 }
 
 // What's spent on the accepted bids that give back at least as much per unit as this one.
-pub spec fn cost_of_rivals<Id: Key + Copy + Owned>(bid: Bid<Id>, accepted: [Bid<Id>]) -> Int {
-  accepted.sum(rival => {
+pub spec fn cost_of_rivals<Id: Key + Copy + Owned>(bid: Bid<Id>, accepted: [Award<Id>]) -> Int {
+  accepted.sum(award => {
+    rival = award.bid
     is_as_good =
       rival.expected_return * bid.asking_level >= bid.expected_return * rival.asking_level
-    if is_as_good { rival.asking_level } else { 0 }
+    if is_as_good { award.amount } else { 0 }
   })
 }
 

@@ -1,10 +1,11 @@
 // Each bid is a return and an asking level, and is named by its position.
 fn winners(bids: [(Positive, Positive)], budget: Units) -> List<Int> {
   named = List.filled_by(bids.size, peer => {
-    Bid<Int> { peer, expected_return: bids[peer].0, asking_level: bids[peer].1 }
+    (expected_return, asking_level) = bids[peer]
+    Bid<Int> { peer, expected_return, asking_level, target: asking_level }
   })
 
-  accept_best(named, budget).map(bid => bid.peer)
+  accept_best(named, budget).map(award => award.bid.peer)
 }
 
 test "the best return per unit wins, and not the largest return" {
@@ -24,4 +25,14 @@ test "nothing is accepted with no bids or no budget" {
 test "ratios that differ in their last digit are told apart" {
   most = Int.max_value()
   expect winners([(most, most - 1), (most - 1, most - 2)], most) == [1]
+}
+
+test "bids are ranked and must fit by asking level, and each gets its target or all that's left" {
+  bids: List<Bid<Int>> = [
+    Bid { peer: 0, expected_return: 20, asking_level: 10, target: 15 },
+    Bid { peer: 1, expected_return: 30, asking_level: 10, target: 60 },
+  ]
+
+  (budget, amounts) = each((100, "[60, 15]"), (72, "[60, 12]"), (69, "[60]"), (20, "[20]"))
+  expect "{accept_best(bids, budget).map(award => award.amount)}" == amounts
 }

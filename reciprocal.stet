@@ -11,7 +11,7 @@ part serving, giving_way, proofs/rounds
 // Amounts come from untrusted peers, so a release has to prove that none can cause a panic.
 must only panic explicitly
 
-import ./fill { Bid, accept_best, cost_of_rivals }
+import ./fill { Award, Bid, accept_best, cost_of_rivals }
 import ./record as records
 import ./settings as options { percent_of }
 
@@ -23,7 +23,13 @@ pub type Record = records.Record
 pub type Answer = records.Answer
 
 // How much to give a peer in this round.
-pub data Offer<Id: Key + Copy + Owned> { peer: Id, amount: Positive, is_trial: Bool }
+pub data Offer<Id: Key + Copy + Owned> {
+  peer: Id,
+  amount: Positive,
+  is_trial: Bool,
+  // The part of the amount that's above the peer's asking level.
+  top_up: Units = 0,
+} where top_up < amount
 
 // A trial that's under way, and the number of rounds that it's still owed after this one.
 pub data Trial<Id: Key + Copy + Owned> { peer: Id, rounds_left: Positive }

@@ -92,7 +92,7 @@ internal fn Record.close_round(edit self, settings: Settings) {
 
   received = if settings.weigh_returns and @is_token() { 0 } else { @received }
   if @offer >= @asking.level {
-    @returns.add(received, settings.memory_rounds)
+    @returns.add(@without_top_up(received), settings.memory_rounds)
   } else {
     @returns.add_if_better(received, settings.memory_rounds)
   }
@@ -130,9 +130,17 @@ fn Record.is_token(self) -> Bool {
   i128(@received) * @asking.level < (i128(@returns.expected) * @offer + 3) / 4
 }
 
+// The part of what the peer gave that its asking level paid for, rounded up.
+fn Record.without_top_up(self, received: Units) -> Units {
+  require @offer >= @asking.level
+
+  if @offer == @asking.level { return received }
+  Int((i128(received) * @asking.level + @offer - 1) / @offer)
+}
+
 // Whether the peer was offered its asking level, and got most of it. If not, a higher level
 // wouldn't have helped. Real transfers seldom come to the exact offer, so that isn't required.
-fn Record.was_paid(self) -> Bool { @offer >= @asking.level and @given > @offer / 2 }
+fn Record.was_paid(self) -> Bool { @offer >= @asking.level and @given > @asking.level / 2 }
 
 // These definitions are for claims, and are never compiled.
 

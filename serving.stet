@@ -42,23 +42,19 @@ fn Slots.serve_partners(edit self, budget: Units) -> List<Offer<Id>> {
 
   var offers = List<Offer<Id>>()
   accepted = accept_best(@open_bids(), budget)
-  for at, bid in accepted {
+  for at, award in accepted {
     invariant offers.size == at
-    invariant every i in 0..at {
-      offers[i]
-        == Offer { peer: accepted[i].peer, amount: accepted[i].asking_level, is_trial: false }
-    }
-
-    invariant offers.sum(offer => offer.amount) == accepted[..at].sum(each => each.asking_level)
+    invariant every i in 0..at { offers[i] == offer_for(accepted[i]) }
+    invariant offers.sum(offer => offer.amount) == accepted[..at].sum(each => each.amount)
     invariant @only_adds(offers, old self) and @counts_trial(none, old self)
 
-    @records[bid.peer].offer = bid.asking_level
-    offers.push(Offer { peer: bid.peer, amount: bid.asking_level, is_trial: false })
+    @records[award.bid.peer].offer = award.amount
+    offers.push(offer_for(award))
   }
 
   prove every peer, record in @records {
     if record.is_waiting() {
-      not accepted.any(bid => bid.peer == peer)
+      not accepted.any(award => award.bid.peer == peer)
         and (old self).record(peer) is some(was)
         and was.is_waiting()
         and record.has_same_history(was)
@@ -66,22 +62,33 @@ fn Slots.serve_partners(edit self, budget: Units) -> List<Offer<Id>> {
   }
 
   // Each offer stands for its bid, so the two lists have the same rivals.
-  prove every at in 0..offers.size { @return_of(offers[at].peer) == accepted[at].expected_return }
+  prove every at in 0..offers.size {
+    @return_of(offers[at].peer) == accepted[at].bid.expected_return
+  }
 
   prove every peer, record in @records {
     if record.expected_return() > 0 {
-      @spent_on_rivals(record, offers) == cost_of_rivals(
-        Bid {
-          peer,
-          expected_return: record.expected_return(),
-          asking_level: record.asking_level(),
-        },
-        accepted,
-      )
+      @spent_on_rivals(record, offers) == cost_of_rivals(bid_of(peer, record), accepted)
     }
   }
 
   offers
+}
+
+fn offer_for<Id: Key + Copy + Owned>(award: Award<Id>) -> Offer<Id> {
+  Award { bid, amount } = award
+  Offer { peer: bid.peer, amount, is_trial: false, top_up: amount - bid.asking_level }
+}
+
+fn bid_of<Id: Key + Copy + Owned>(peer: Id, record: Record) -> Bid<Id> {
+  require record.expected_return() > 0
+
+  Bid {
+    peer,
+    expected_return: record.expected_return(),
+    asking_level: record.asking_level(),
+    target: record.target(),
+  }
 }
 
 // A peer on trial makes no bid, since its term has to run out before it can be a partner.
@@ -90,22 +97,14 @@ fn Slots.open_bids(self) -> List<Bid<Id>> {
   claim every bid in result { @is_open(bid) }
   claim every peer, record in @records {
     if record.is_waiting() and record.expected_return() > 0 and not @is_on_trial(peer) {
-      result.has(Bid {
-        peer,
-        expected_return: record.expected_return(),
-        asking_level: record.asking_level(),
-      })
+      result.has(bid_of(peer, record))
     }
   }
 
   var bids = List<Bid<Id>>()
   for peer, record in @records {
     if record.is_waiting() and record.expected_return() > 0 and not @is_on_trial(peer) {
-      bids.push(Bid {
-        peer,
-        expected_return: record.expected_return(),
-        asking_level: record.asking_level(),
-      })
+      bids.push(bid_of(peer, record))
     }
   }
 
@@ -327,6 +326,7 @@ spec fn Slots.is_open(self, bid: Bid<Id>) -> Bool {
     and not @is_on_trial(bid.peer)
     and bid.expected_return == record.expected_return()
     and bid.asking_level == record.asking_level()
+    and bid.target == record.target()
 }
 
 spec fn Slots.has_waited_longest(self, peer: Id) -> Bool {

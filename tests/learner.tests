@@ -50,9 +50,15 @@ pub fn Learner.without_token(self, round: Round) -> Round {
 
 pub fn Learner.learn(edit self, round: Round) {
   known = @expected_return()
-  is_whole = round.offer == @level
+  is_whole = round.offer >= @level
   if known == 0 { @returns = [] }
-  if is_whole or round.received > known { @returns.push(round.received) }
+  if round.offer > @level {
+    earned = i128(round.received) * @level
+    @returns.push(Int(earned / round.offer) + Int(earned % round.offer > 0))
+  } else if is_whole or round.received > known {
+    @returns.push(round.received)
+  }
+
   @floor = if is_whole { 0 } else { known }
 
   if round.offer > 0 and round.received > 0 {
@@ -63,7 +69,7 @@ pub fn Learner.learn(edit self, round: Round) {
   if round.received > 0 {
     @silences_in_a_row = 0
     if round.offer > 0 { @count_return(round) }
-  } else if is_whole and i128(round.given) * 2 > round.offer {
+  } else if is_whole and i128(round.given) * 2 > @level {
     @count_silence()
   }
 }
@@ -72,7 +78,7 @@ fn Learner.count_return(edit self, round: Round) {
   offer = round.offer
   @returns_since_move += 1
   needed = if @last_move is :undo { @settings.retest_rounds } else { @settings.steady_rounds }
-  if offer == @level and @returns_since_move < needed { return }
+  if offer >= @level and @returns_since_move < needed { return }
   if offer >= @level and @settings.weigh_returns {
     @review(round)
     return

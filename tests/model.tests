@@ -76,7 +76,8 @@ fn Model.add_partners(self, edit offers: List<Offer<Name>>, limit: Int) {
     })
 
     best = fitting.first_where(name => not fitting.any(other => @beats(other, name))) else return
-    offers.push(Offer { peer: best, amount: @level_of(best), is_trial: false })
+    amount = min(@peers[best].learner.target, left)
+    offers.push(Offer { peer: best, amount, is_trial: false, top_up: amount - @level_of(best) })
   }
 }
 
@@ -101,7 +102,8 @@ fn Model.add_trial(edit self, edit offers: List<Offer<Name>>, saved: Int, capaci
   learner = @peers[peer].learner
   need = min(learner.last_price, learner.level)
   poorer = offers.filter(offer => {
-    i128(@return_of(offer.peer)) * learner.last_price < i128(learner.last_worth) * offer.amount
+    i128(@return_of(offer.peer)) * learner.last_price
+      < i128(learner.last_worth) * @level_of(offer.peer)
   })
 
   if is_full_turn and left < need <= left + poorer.sum(offer => offer.amount) {
@@ -269,6 +271,32 @@ test "the learning matches the model's for peers that react" (seed: u32) {
       2 => both.leave(name)
       3..=7 => both.join(name)
       8..=10 => both.report(name, given: 0, received: 1 + rng.below(50))
+      else => {}
+    }
+  }
+}
+
+// These peers give in proportion to what they get, up to a limit, so their top-ups grow until they
+// compete for capacity. Now and then one is silent for a while, and comes back on trial.
+test "the top-ups match the model's for peers that give more for more" (seed: u32) {
+  var rng = random.new(seed)
+  var both = Both.new(Settings { ..random_settings(edit rng), weigh_returns: true })
+  percents = List.filled_by(5, _ => 10 + rng.below(300))
+  var limits = List.filled_by(5, _ => rng.below(200))
+  for name in Name.all { both.join(name) }
+  for _ in 0..200 {
+    for offer in both.next_round(if rng.below(8) == 0 { rng.below(300) } else { 200 }) {
+      at = Int(offer.peer)
+      given = if rng.below(8) == 0 { rng.below(offer.amount) } else { offer.amount }
+      both.report(offer.peer, given, received: min(given, limits[at]) * percents[at] / 100)
+    }
+
+    name = Name.all[rng.below(5)]
+    match rng.below(16) {
+      0 => limits[Int(name)] = 0
+      1..=2 => limits[Int(name)] = rng.below(200)
+      3 => both.leave(name)
+      4..=9 => both.join(name)
       else => {}
     }
   }

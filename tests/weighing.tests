@@ -1,8 +1,9 @@
 // What changes when weigh_returns is on.
 
-import reciprocal { Offer, Record, Settings, Slots, Units }
+import reciprocal { Answer, Offer, Record, Settings, Slots, Units }
 
 const usual = Settings { first_offer: 100, weigh_returns: true }
+const quick = Settings { ..usual, steady_rounds: 1, trial_rounds: 1, memory_rounds: 1 }
 
 fn with_ann(settings: Settings) -> Slots<Text> {
   var slots = Slots<Text>.new(settings)
@@ -20,10 +21,39 @@ fn play(edit slots: Slots<Text>, received: Units, capacity: Units = 1000) -> Tex
   shown(offers)
 }
 
-// A trial has a ? after it.
+// Plays rounds in which each offer is given in full, and answered as `gives` says. Returns each
+// round's offers as text.
+fn run(
+  edit slots: Slots<Text>,
+  rounds: Int,
+  capacity: Units,
+  gives: fn(Offer<Text>) -> Units,
+) -> List<Text> {
+  var played = List<Text>()
+  for _ in 0..rounds {
+    offers = slots.next_round(capacity)
+    for offer in offers {
+      slots.report(offer.peer, given: offer.amount, received: gives(offer))
+    }
+
+    played.push(shown(offers))
+  }
+
+  played
+}
+
+// Ann gives what she's offered, up to 150.
+fn run_matching(edit slots: Slots<Text>, rounds: Int) -> Text {
+  run(edit slots, rounds, 1000, offer => min(offer.amount, 150)).join(" ")
+}
+
+// A trial has a ? after it, and a top-up is shown in brackets.
 fn shown(offers: [Offer<Text>]) -> Text {
   offers
-    .map(offer => "{offer.peer}={offer.amount}{if offer.is_trial { "?" } else { "" }}")
+    .map(offer => {
+      top_up = if offer.top_up > 0 { "({offer.top_up})" } else { "" }
+      "{offer.peer}={offer.amount}{top_up}{if offer.is_trial { "?" } else { "" }}"
+    })
     .join(" ")
 }
 
@@ -57,4 +87,90 @@ test "tokens are told apart exactly at the largest amounts" {
   var slots = with_ann(Settings { ..usual, first_offer: most, memory_rounds: 1 })
   for received in [most, gives, 0] { _ = play(edit slots, received, capacity: most) }
   expect ann(slots).expected_return() == if is_token { 0 } else { gives }
+}
+
+test "a peer that matches is topped up until it stops following" {
+  var slots = with_ann(quick)
+  expect run_matching(edit slots, 7)
+    == "ann=100? ann=90 ann=100(10) ann=120(30) ann=144(54) ann=173(83) ann=155(65)"
+  expect ann(slots).asking_level() == 90 and ann(slots).expected_return() == 79
+  expect ann(slots).last_answer == Answer { price: 173, worth: 150 }
+  expect run_matching(edit slots, 3) == "ann=139(49) ann=155(65) ann=186(96)"
+}
+
+test "a stop takes the top-up away, and the search starts over" {
+  var slots = with_ann(Settings { ..quick, memory_rounds: 8 })
+  _ = run_matching(edit slots, 5)
+  expect run(edit slots, 2, 1000, _ => 0) == ["ann=173(83)", "ann=173(83)"]
+  expect run_matching(edit slots, 3) == "ann=108 ann=97 ann=108(11)"
+}
+
+test "a top-up comes before poorer partners, and never out of the saved share" {
+  var slots = with_ann(quick), rounds = List<Text>()
+  for round in 1..=8 {
+    if round == 2 { slots.join("bo") }
+    if round == 3 { slots.join("cy") }
+    rounds += run(edit slots, 1, 250, offer => match offer.peer[..] {
+      "ann" => 2 * offer.amount
+      "bo" => 10
+      else => 0
+    })
+
+    if round == 7 { expect ann(slots).target() == 208 }
+  }
+
+  expect rounds == [
+    "ann=100?",
+    "ann=90 bo=100?",
+    "ann=100(10) bo=90 cy=60?",
+    "ann=120(30) bo=81?",
+    "ann=144(54) cy=100?",
+    "ann=173(83) bo=72?",
+    "ann=200(110) cy=50?",
+    "ann=200(110) bo=50?",
+  ]
+}
+
+test "a peer at min_offer is tried with a raise, and comes back down if it doesn't follow" {
+  var slots = with_ann(Settings { ..quick, min_offer: 100 })
+  for offer in ["100?", "120(20)", "108(8)", "100", "120(20)", "108(8)", "100"] {
+    expect play(edit slots, 50) == "ann={offer}" and ann(slots).asking_level() == 100
+  }
+}
+
+test "a trial has no top-up, though its peer's target has risen" {
+  var slots = with_ann(Settings { ..quick, trial_rounds: 4 })
+  expect run_matching(edit slots, 4) == "ann=100? ann=90? ann=90? ann=81?"
+  expect run_matching(edit slots, 1) == "ann=90(9)"
+}
+
+test "silence in a topped-up round counts once more than half the asking level was given" {
+  (given, next) = each((45, "ann=173(83)"), (46, "ann=108"))
+  var slots = with_ann(Settings { ..quick, memory_rounds: 8, stop_rounds: 1 })
+  _ = run_matching(edit slots, 5)
+  expect shown(slots.next_round(1000)) == "ann=173(83)"
+  slots.report("ann", given, received: 0)
+  expect shown(slots.next_round(1000)) == next
+}
+
+test "reconnecting keeps the target and the previous review" {
+  var slots = with_ann(quick)
+  _ = run_matching(edit slots, 4)
+  slots.leave("ann")
+  expect shown(slots.next_round(1000)) == "" and ann(slots).target() == 144
+  slots.join("ann")
+  expect run_matching(edit slots, 2) == "ann=144(54) ann=173(83)"
+}
+
+test "a partner that gives way frees its top-up too, and is topped up from what the trial leaves" {
+  var slots = with_ann(quick)
+  _ = run_matching(edit slots, 5)
+  slots.leave("ann")
+
+  // Bo answers a trial at 10 for 1, and then loses his return.
+  slots.join("bo")
+  expect run(edit slots, 1, 1000, _ => 1000) == ["bo=100?"]
+  expect run(edit slots, 1, 1000, _ => 0) == ["bo=90"]
+  slots.join("ann")
+  expect shown(slots.next_round(200)) == "bo=90? ann=110(20)"
 }
