@@ -4,7 +4,24 @@ import random
 import reciprocal { Settings, Slots, Units }
 
 // A peer that gives back a fixed amount whenever it gets at least what it asks.
-data Peer { asks: Int, gives: Units, last_given: Int = 0, total_given: Int = 0 }
+data Peer {
+  asks: Int,
+  gives: Units,
+  // Whether it gives no more than it gets.
+  is_matching: Bool = false,
+  // What it gives when it gets something, but less than it asks.
+  trickle: Units = 0,
+  last_given: Int = 0,
+  total_given: Int = 0,
+}
+
+fn Peer.reply_to(self, amount: Units) -> Units {
+  if amount < @asks {
+    return if amount > 0 { @trickle } else { 0 }
+  }
+
+  if @is_matching { min(amount, @gives) } else { @gives }
+}
 
 type Swarm {
   peers: List<Peer>,
@@ -35,7 +52,8 @@ fn Swarm.run(edit self, rounds: Int, capacity: Units) -> Int {
     for id, edit peer in @peers {
       given = offers.get(id) else 0
       seen = if @is_lagging { peer.last_given } else { given }
-      received = if seen >= peer.asks and @rng.below(100) >= @loss_percent { peer.gives } else { 0 }
+      is_lost = seen >= peer.asks and @rng.below(100) < @loss_percent
+      received = if is_lost { 0 } else { peer.reply_to(seen) }
       @slots.report(id, given, received)
       peer.last_given = given
       peer.total_given += given
@@ -235,4 +253,50 @@ test "a better peer that comes late displaces a settled partner" {
   swarm.slots.join(3)
   _ = swarm.run(100, capacity: 100)
   expect swarm.run(200, capacity: 100) >= (500 + 30 + 30) * 200 * 90 / 100
+}
+
+// What rounds 401 to 1,000 bring in all, at a capacity of 1,000.
+fn settled_return(take peers: List<Peer>, is_lagging: Bool, settings: Settings) -> Int {
+  var swarm = Swarm.new(peers, is_lagging, settings)
+  _ = swarm.run(400, capacity: 1000)
+  swarm.run(600, capacity: 1000)
+}
+
+test "peers that match what they get are only worth having if returns are weighed" {
+  peers = List.filled(4, Peer { asks: 1, gives: 150, is_matching: true })
+    + List.filled(10, Peer { asks: 1, gives: 0 })
+  weighing = Settings { first_offer: 20, weigh_returns: true }
+  expect settled_return(peers, is_lagging: each(false, true), weighing) >= 570 * 600
+  expect settled_return(peers, is_lagging: false, Settings { first_offer: 20 }) == 4 * 600
+}
+
+test "a trickle doesn't hide what a peer asks, if returns are weighed" {
+  peers: List<Peer> = [Peer { asks: 100, gives: 500, trickle: 1 }]
+  weighing = Settings { first_offer: 150, weigh_returns: true }
+  expect settled_return(peers, is_lagging: false, weighing) >= 470 * 600
+  expect settled_return(peers, is_lagging: false, Settings { first_offer: 150 }) == 600
+}
+
+// This shares no rule with the package. It draws the peers' limits, and only asks that most of what
+// they could give comes in, and that they aren't given much more than they match.
+test "any matching peers that fit are found, and aren't overpaid" (seed: u32) {
+  var rng = random.new(seed)
+  peers = List.filled_by(1 + rng.below(4), _ => {
+    Peer { asks: 1, gives: 40 + rng.below(110), is_matching: true }
+  })
+
+  settings = Settings { first_offer: 1 + rng.below(150), weigh_returns: true }
+  var swarm = Swarm.new(peers, is_lagging: rng.below(2) == 0, settings)
+  _ = swarm.run(200, capacity: 1000)
+  expect swarm.run(200, capacity: 1000) >= peers.sum(peer => peer.gives) * 200 * 90 / 100
+  for peer in swarm.peers { expect peer.total_given <= peer.gives * 200 * 125 / 100 }
+}
+
+test "weighing returns doesn't overpay a peer that gives a fixed amount" {
+  asks = each(19, 45, 150, 333, 700)
+  settings = Settings { first_offer: 10, weigh_returns: true }
+  var swarm = Swarm.new([Peer { asks, gives: 50 }], is_lagging: each(false, true), settings)
+  _ = swarm.run(300, capacity: 1000)
+  expect swarm.run(1000, capacity: 1000) >= 50 * 1000 * 90 / 100
+  expect swarm.peers[0].total_given <= asks * 1000 * 112 / 100
 }
