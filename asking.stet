@@ -6,7 +6,7 @@
 // With weigh_returns, a review takes the place of each cut. It moves the target, which is what a
 // partner is offered if there's room, and the level is only cut if the target falls below it.
 
-import ./review { Review }
+import ./review { Review, due_target }
 import ./settings { Percent, Positive, Settings, Units, lowered, raised }
 
 pub type Asking {
@@ -33,14 +33,14 @@ pub fn Asking.new(settings: Settings) -> Asking {
 
 // Learns from a round in which the peer gave something. The offer is 0 if it had none.
 pub fn Asking.note_return(edit self, offer: Units, received: Positive, settings: Settings) {
-  // A peer is never offered more for reciprocating, and a steady one is offered less.
+  // A level never rises for reciprocating, and a steady peer's is cut unless returns are weighed.
   claim @level <= old @level
   claim @level >= min(old @level, settings.min_offer)
   claim if offer > 0 and old @rounds_until_cut == 1 and old @level > settings.min_offer {
-    @level < old @level
+    settings.weigh_returns or @level < old @level
   }
 
-  claim @follows_return(old self, offer, settings)
+  claim @follows_return(old self, offer, received, settings)
 
   @silent_rounds = 0
   if offer == 0 { return }
@@ -73,7 +73,7 @@ fn Asking.start_over(edit self, level: Positive, rounds_until_cut: Positive) {
 
 // Learns from a round in which the peer was paid its level and gave nothing.
 pub fn Asking.note_silence(edit self, raise_percent: Percent, settings: Settings) {
-  // A peer that has stopped is offered more, and until then its offer stays the same.
+  // A peer that has stopped gets a higher level, and until then its level stays the same.
   claim if old @silent_rounds + 1 >= settings.stop_rounds {
     @level > old @level or @level == old @level == Int.max_value()
   } else {
@@ -97,33 +97,45 @@ pub fn Asking.note_silence(edit self, raise_percent: Percent, settings: Settings
 // These definitions are for claims, and are never compiled.
 
 pub spec fn Asking.is_new(self, settings: Settings) -> Bool {
-  @starts_at(settings.first_offer, settings.steady_rounds) and @level_before_cut is none
+  @starts_at(settings.first_offer, settings.steady_rounds)
+    and @level_before_cut is none
+    and @has_started_over()
 }
 
 // Whether this is exactly what a round with a return should lead to.
-pub spec fn Asking.follows_return(self, before: Asking, offer: Int, settings: Settings) -> Bool {
-  is_counted = offer > 0
-  is_cut_due = is_counted and (offer < before.level or before.rounds_until_cut == 1)
-  if is_cut_due {
-    // The part that's kept is rounded down, since the cut is rounded up.
-    wanted = if offer < before.level {
-      offer
-    } else {
-      before.level * (100 - settings.lower_percent) / 100
-    }
-
-    @starts_at(min(max(wanted, settings.min_offer), before.level), settings.steady_rounds)
-      and if @level < before.level {
-        @level_before_cut == before.level
-      } else {
-        @level_before_cut is none
-      }
+pub spec fn Asking.follows_return(
+  self,
+  before: Asking,
+  offer: Int,
+  received: Int,
+  settings: Settings,
+) -> Bool {
+  if 0 < offer < before.level {
+    @follows_cut(before, offer, settings) and @has_started_over()
+  } else if offer <= 0 or before.rounds_until_cut > 1 {
+    @rounds_until_cut == before.rounds_until_cut - Int(offer > 0)
+      and self == Asking { ..before, rounds_until_cut: @rounds_until_cut, silent_rounds: 0 }
+  } else if settings.weigh_returns {
+    @target == due_target(offer, received, before.previous_review, settings)
+      and @follows_cut(before, @target, settings)
+      and @previous_review is some(review)
+      and review.offer == offer
+      and review.received == received
   } else {
-    @level == before.level
-      and @level_before_cut == before.level_before_cut
-      and @rounds_until_cut == before.rounds_until_cut - Int(is_counted)
-      and @silent_rounds == 0
+    // The part that's kept is rounded down, since the cut is rounded up.
+    @follows_cut(before, before.level * (100 - settings.lower_percent) / 100, settings)
+      and @has_started_over()
   }
+}
+
+// Whether the level has come down to what's wanted, if that's lower, and only that can be undone.
+spec fn Asking.follows_cut(self, before: Asking, wanted: Int, settings: Settings) -> Bool {
+  @starts_at(min(max(wanted, settings.min_offer), before.level), settings.steady_rounds)
+    and if @level < before.level {
+      @level_before_cut == before.level
+    } else {
+      @level_before_cut is none
+    }
 }
 
 // Whether this is exactly what a round that was paid for and silent should lead to.
@@ -137,21 +149,34 @@ pub spec fn Asking.follows_silence(
     @silent_rounds == before.silent_rounds + 1
       and self == Asking { ..before, silent_rounds: @silent_rounds }
   } else if before.level_before_cut is some(level) {
-    @starts_at(level, settings.retest_rounds) and @level_before_cut is none
+    @starts_at(level, settings.retest_rounds) and @level_before_cut is none and @has_started_over()
   } else {
     wanted = (before.level * (100 + raise_percent) + 99) / 100
-    @starts_at(min(wanted, Int.max_value()), settings.steady_rounds) and @level_before_cut is none
+    @starts_at(min(wanted, Int.max_value()), settings.steady_rounds)
+      and @level_before_cut is none
+      and @has_started_over()
   }
 }
 
-// Whether the level is at least min_offer, and neither a cut nor a raise is overdue.
+// Whether the level is at least min_offer, neither a cut nor a raise is overdue, and the target is
+// only above the level if returns are weighed.
 pub spec fn Asking.obeys(self, settings: Settings) -> Bool {
   @level >= settings.min_offer
     and @rounds_until_cut <= max(settings.steady_rounds, settings.retest_rounds)
     and @silent_rounds < settings.stop_rounds
+    and (settings.weigh_returns or @target == @level)
 }
 
 // Whether the peer has a fresh start at a level, which is cut after this many returns.
 spec fn Asking.starts_at(self, level: Int, rounds_until_cut: Int) -> Bool {
   @level == level and @rounds_until_cut == rounds_until_cut and @silent_rounds == 0
+}
+
+pub spec fn Asking.has_started_over(self) -> Bool { @target == @level and @previous_review is none }
+
+// Whether any top-up that's aimed for, now or by going back to the previous review's offer, is
+// within one raise of this amount.
+pub spec fn Asking.aims_within(self, amount: Int, settings: Settings) -> Bool {
+  (@target == @level or @target <= (amount * (100 + settings.raise_percent) + 99) / 100)
+    and if @previous_review is some(review) { review.offer <= amount }
 }

@@ -35,6 +35,12 @@ pub fn accept_best<Id: Key + Copy + Owned>(
     every j in i..result.size { not is_better(result[j].bid, result[i].bid) }
   }
 
+  // Only the last can be short of its target, and then nothing is left.
+  claim every at, award in result {
+    award.amount == award.bid.target
+      or (at == result.size - 1 and result.sum(each => each.amount) == budget)
+  }
+
   // Whatever is left is too little for any other bid.
   claim every bid in old bids {
     result.any(award => award.bid == bid)
@@ -69,6 +75,10 @@ pub fn accept_best<Id: Key + Copy + Owned>(
 
     invariant every i in 0..accepted.size {
       every j in i..accepted.size { not is_better(accepted[j].bid, accepted[i].bid) }
+    }
+
+    invariant every i, award in accepted {
+      award.amount == award.bid.target or (i == accepted.size - 1 and left == 0)
     }
 
     invariant every each in bids[..at] {

@@ -51,10 +51,11 @@ pub proof fn absence_hides_nothing(record: Record, settings: Settings) {
   }
 }
 
-// A partner that gives something for each offer is never offered more, and is offered less within
-// steady_rounds of those, or retest_rounds if that's longer. Returns true if that held until the
-// calls ran out or the peer let an offer go unanswered.
+// Unless returns are weighed, a partner that gives something for each offer is never offered more,
+// and is offered less within steady_rounds of those, or retest_rounds if that's longer. Returns
+// true if that held until the calls ran out or the peer let an offer go unanswered.
 pub fn steady_partner_is_offered_less(edit slots: Slots<Text>, peer: Text, calls: [Call]) -> Bool {
+  require not slots.settings.weigh_returns
   require slots.record(peer) is some(record) and record.offer == record.asking_level()
 
   claim result
@@ -64,6 +65,7 @@ pub fn steady_partner_is_offered_less(edit slots: Slots<Text>, peer: Text, calls
   longest_wait = max(settings.steady_rounds, settings.retest_rounds)
   var answered = 0
   for call in calls {
+    invariant slots.settings == settings
     invariant slots.record(peer) is some(now)
       and now.asking_level() <= first
       and (now.asking_level() < first
@@ -84,16 +86,16 @@ pub fn steady_partner_is_offered_less(edit slots: Slots<Text>, peer: Text, calls
   true
 }
 
-// A partner that gives nothing is never offered less as a partner. Once it has been given more than
-// half of its offer in stop_rounds rounds, each offer as a partner is larger. Returns true if that
-// held until the calls ran out or the peer gave something.
+// Top-ups aside, a partner that gives nothing is never offered less as a partner. Once it has been
+// given more than half of its asking level in stop_rounds rounds, each offer as a partner is
+// larger. Returns true if that held until the calls ran out or the peer gave something.
 pub fn stopped_partner_is_offered_more(edit slots: Slots<Text>, peer: Text, calls: [Call]) -> Bool {
-  require slots.record(peer) is some(record) and record.offer == record.asking_level()
+  require slots.record(peer) is some(record) and record.offer >= record.asking_level()
 
   claim result
 
   settings = slots.settings
-  first = record_of(slots, peer).offer
+  first = record_of(slots, peer).asking_level()
   var unanswered = 0
   for call in calls {
     invariant slots.settings == settings
@@ -104,17 +106,16 @@ pub fn stopped_partner_is_offered_more(edit slots: Slots<Text>, peer: Text, call
         or now.silent_rounds() >= unanswered)
 
     before = record_of(slots, peer)
-    if before.received > 0 { break }
-    if call is :next_round(_) and before.offer >= first and before.given > before.offer / 2 {
+    if before.counted_return(settings) > 0 { break }
+    if call is :next_round(_) and before.offer >= first and before.given > first / 2 {
       unanswered += 1
     }
 
     offer = offer_from(edit slots, call, peer) else continue
     if offer.is_trial { continue }
-    if offer.amount < first { return false }
-    if unanswered >= settings.stop_rounds and offer.amount == first < Int.max_value() {
-      return false
-    }
+    asked = offer.amount - offer.top_up
+    if asked < first { return false }
+    if unanswered >= settings.stop_rounds and asked == first < Int.max_value() { return false }
   }
 
   true
@@ -137,9 +138,9 @@ pub fn free_rider_gets_only_trials(edit slots: Slots<Text>, peer: Text, calls: [
       and if had_no_return or unanswered >= settings.memory_rounds { now.expected_return() == 0 }
 
     before = record_of(slots, peer)
-    if before.received > 0 { break }
+    if before.counted_return(settings) > 0 { break }
     offer = offer_from(edit slots, call, peer)
-    if call is :next_round(_) and before.offer == before.asking_level() {
+    if call is :next_round(_) and before.offer >= before.asking_level() {
       proof unanswered_offer_counts(before, record_of(slots, peer), unanswered, settings)
       unanswered += 1
     }
@@ -165,10 +166,49 @@ pub fn unpaid_peer_keeps_its_return(edit slots: Slots<Text>, peer: Text, calls: 
     _ = offer_from(edit slots, call, peer)
     after = record_of(slots, peer)
     if after.expected_return() < before.expected_return() { return false }
-    if after.offer == after.asking_level() { break }
+    if after.offer >= after.asking_level() { break }
   }
 
   true
+}
+
+// No top-up takes an offer more than one raise above an offer that its peer has answered, counting
+// from when it first joined or last started over. Returns true if that held for all of the calls.
+pub fn top_up_stays_near_an_answer(edit slots: Slots<Text>, peer: Text, calls: [Call]) -> Bool {
+  proved require slots.record(peer) is some(record) and record.has_started_over()
+
+  claim result
+
+  settings = slots.settings
+  var largest_answered: Units = 0
+  for call in calls {
+    invariant slots.settings == settings
+    invariant slots.record(peer) is some(now) and now.aims_within(largest_answered, settings)
+
+    before = record_of(slots, peer)
+    if call is :next_round(_) and before.counted_return(settings) > 0 {
+      largest_answered = max(largest_answered, before.offer)
+    }
+
+    offer = offer_from(edit slots, call, peer) else continue
+    one_raise = (i128(largest_answered) * (100 + settings.raise_percent) + 99) / 100
+    if offer.top_up > 0 and offer.amount > one_raise { return false }
+  }
+
+  true
+}
+
+// A token never lowers an asking level, and sets no last price or last rate.
+pub fn end_round_of_token(edit slots: Slots<Text>, peer: Text, capacity: Units) {
+  claim if slots.settings.weigh_returns
+      and (old slots).record(peer) is some(before)
+      and before.has_given_token() {
+    slots.record(peer) is some(after)
+      and after.asking_level() >= before.asking_level()
+      and after.last_answer == before.last_answer
+  }
+
+  _ = slots.next_round(capacity)
 }
 
 // Makes a call, and returns the peer's offer if the call began a round in which it has one.
@@ -188,8 +228,12 @@ fn offer_from(edit slots: Slots<Text>, call: Call, peer: Text) -> Offer<Text>? {
   claim if result is some(offer) {
     call is :next_round(_)
       and slots.record(peer) is some(after)
-      and offer.amount <= after.asking_level()
-      and (offer.is_trial or (offer.amount == after.asking_level() and after.expected_return() > 0))
+      and offer.amount <= after.target()
+      and if offer.is_trial {
+        offer.top_up == 0
+      } else {
+        offer.amount - offer.top_up == after.asking_level() and after.expected_return() > 0
+      }
   }
 
   match call {

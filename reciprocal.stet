@@ -59,7 +59,7 @@ pub type Slots<Id: Key + Copy + Owned> {
     @records.get(trial.peer) is some(record) and record.is_connected
   }
 
-  // No asking level is below min_offer, no offer is above its peer's level, and no record has let
+  // No asking level is below min_offer, no offer is above its peer's target, and no record has let
   // a count of rounds run past its setting.
   claim every _, record in @records { record.obeys(@settings) }
 
@@ -139,6 +139,17 @@ pub fn Slots.next_round(edit self, capacity: Units) -> List<Offer<Id>> {
   claim result.count(offer => offer.is_trial) <= 1
   claim every offer in result { offer.is_trial or @is_fair_price(offer) }
 
+  // Only a partner is topped up, and only if returns are weighed. No top-up takes any of the saved
+  // share that the trial's peer asks for.
+  claim every offer in result { offer.top_up == 0 or @settings.weigh_returns }
+  claim every offer in result {
+    if offer.is_trial {
+      offer.top_up == 0
+        and @record(offer.peer) is some(record)
+        and min(record.asking_level(), @share_of(capacity)) <= offer.amount <= record.asking_level()
+    }
+  }
+
   // No capacity is left idle that a peer who gives back would accept.
   claim every _, record in @records {
     if record.is_waiting() and record.expected_return() > 0 {
@@ -184,7 +195,8 @@ pub fn Slots.next_round(edit self, capacity: Units) -> List<Offer<Id>> {
     is_beginning = old @trial is none and result.any(offer => offer.is_trial and offer.peer == peer)
     (old self).record(peer) is some(before)
       and record.trials_since_answer
-        == (if before.has_answered() { 0 } else { before.trials_since_answer }) + Int(is_beginning)
+        == (if before.has_answered(@settings) { 0 } else { before.trials_since_answer })
+          + Int(is_beginning)
   }
 
   // Every record is kept, and has learned from the round that ended.
@@ -243,11 +255,27 @@ spec fn Slots.has_made(self, offer: Offer<Id>) -> Bool {
   @record(offer.peer) is some(record) and record.offer == offer.amount
 }
 
-// Whether an offer is exactly the asking level of a peer that gives something back.
+// Whether an offer is the asking level of a peer that gives something back, plus a top-up that
+// doesn't pass its target.
 spec fn Slots.is_fair_price(self, offer: Offer<Id>) -> Bool {
   @record(offer.peer) is some(record)
     and record.expected_return() > 0
-    and offer.amount == record.asking_level()
+    and offer.asked() == record.asking_level()
+    and offer.amount <= record.target()
+}
+
+spec fn Offer.asked(self) -> Int { @amount - @top_up }
+
+spec fn Slots.meets_target(self, offer: Offer<Id>) -> Bool {
+  @record(offer.peer) is some(record) and offer.amount == record.target()
+}
+
+// Whether each of these partners has its target, or else is the last and has all that was left.
+spec fn Slots.tops_up_in_order(self, partners: [Offer<Id>], budget: Int) -> Bool {
+  every at, offer in partners {
+    @meets_target(offer)
+      or (at == partners.size - 1 and partners.sum(each => each.amount) == budget)
+  }
 }
 
 spec fn Slots.share_of(self, capacity: Int) -> Int {
@@ -266,15 +294,30 @@ spec fn Slots.follows_choice(
   on_trial: Id?,
 ) -> Bool {
   room = capacity - partners.sum(offer => offer.amount)
-  @is_best_choice(partners, capacity - @share_of(capacity), on_trial) and every offer in offers {
-    if offer.is_trial {
-      @is_trial_price(offer, partners, capacity)
-        and @displaces_fairly(offer, partners, capacity)
-        and if on_trial is none {
-          @is_next_in_line(offer.peer, partners)
-            and @is_trial_a_step_up == @steps_up(offer.peer, room)
-        }
+  @is_best_choice(partners, capacity - @share_of(capacity), on_trial)
+    and @tops_up_the_rest(partners, offers, capacity)
+    and (offers == partners or offers.any(offer => offer.is_trial))
+    and every offer in offers {
+      if offer.is_trial {
+        @is_trial_price(offer, partners, capacity)
+          and @displaces_fairly(offer, partners, capacity)
+          and if on_trial is none {
+            @is_next_in_line(offer.peer, partners)
+              and @is_trial_a_step_up == @steps_up(offer.peer, room)
+          }
+      }
     }
+}
+
+// Whether each partner that wasn't chosen first has its target, unless no capacity is left.
+spec fn Slots.tops_up_the_rest(
+  self,
+  partners: [Offer<Id>],
+  offers: [Offer<Id>],
+  capacity: Int,
+) -> Bool {
+  offers.sum(offer => offer.amount) == capacity or every offer in offers {
+    offer.is_trial or partners.has(offer) or @meets_target(offer)
   }
 }
 
@@ -292,11 +335,14 @@ spec fn Slots.displaces_fairly(
   }
 }
 
-// Whether these partners fit in the budget, and any other connected peer with a return, unless it's
-// on trial, doesn't fit beside those that give back at least as much per unit.
+// Whether these partners fit in the budget and are topped up best first, and any other connected
+// peer with a return, unless it's on trial, doesn't fit beside those that give back at least as
+// much per unit.
 spec fn Slots.is_best_choice(self, partners: [Offer<Id>], budget: Int, on_trial: Id?) -> Bool {
   partners.sum(offer => offer.amount) <= budget
     and partners.all_distinct(offer => offer.peer)
+    and @is_ranked(partners)
+    and @tops_up_in_order(partners, budget)
     and (every offer in partners {
       not offer.is_trial
         and @is_connected(offer.peer)
@@ -373,7 +419,7 @@ spec fn Slots.spent_on_rivals(self, record: Record, offers: [Offer<Id>]) -> Int 
 }
 
 spec fn Slots.is_rival(self, offer: Offer<Id>, record: Record) -> Bool {
-  @return_of(offer.peer) * record.asking_level() >= record.expected_return() * offer.amount
+  @return_of(offer.peer) * record.asking_level() >= record.expected_return() * offer.asked()
 }
 
 // The total offered to partners whose return per unit is strictly below an answer's rate.
@@ -382,7 +428,7 @@ spec fn Slots.spent_below(self, answer: Answer, partners: [Offer<Id>]) -> Int {
 }
 
 spec fn Slots.is_below(self, partner: Offer<Id>, answer: Answer) -> Bool {
-  @return_of(partner.peer) * answer.price < answer.worth * partner.amount
+  @return_of(partner.peer) * answer.price < answer.worth * partner.asked()
 }
 
 // Whether a peer's trial has exactly this many rounds to come.

@@ -79,8 +79,9 @@ internal fn Record.close_round(edit self, settings: Settings) {
   claim @is_connected == old @is_connected and @offer == 0
   claim @rounds_waited == if old @offer > 0 { 0 } else { old @rounds_waited + 1 }
 
-  // A peer is only expected to give something if it has, and isn't offered more for having done so.
-  claim if old @received > 0 {
+  // A peer is only expected to give something if it has, and its level doesn't rise for having done
+  // so. A token is as good as nothing.
+  claim if (old self).has_given(settings) {
     @expected_return() > 0 and @asking_level() <= (old self).asking_level()
   } else {
     @asking_level() >= (old self).asking_level()
@@ -88,9 +89,10 @@ internal fn Record.close_round(edit self, settings: Settings) {
   }
 
   claim if (old self).obeys(settings) { @obeys(settings) and @has_learned(old self, settings) }
-  claim @trials_since_answer == if (old self).has_answered() { 0 } else { old @trials_since_answer }
+  claim @trials_since_answer
+    == if (old self).has_answered(settings) { 0 } else { old @trials_since_answer }
 
-  received = if settings.weigh_returns and @is_token() { 0 } else { @received }
+  received = @counted_return(settings)
   if @offer >= @asking.level {
     @returns.add(@without_top_up(received), settings.memory_rounds)
   } else {
@@ -124,15 +126,26 @@ internal fn Record.after_round(self, settings: Settings) -> Record {
   next
 }
 
+// What the peer has given in this round, or 0 if that's a token.
+internal fn Record.counted_return(self, settings: Settings) -> Units {
+  claim result == if @has_given(settings) { @received } else { 0 }
+
+  if settings.weigh_returns and @is_token() { 0 } else { @received }
+}
+
 // Whether what the peer gave, per unit of its offer, is strictly below a quarter of its return per
 // unit asked. That's never so without an offer. Multiplying by 4 instead could overflow an i128.
 fn Record.is_token(self) -> Bool {
+  claim result == @has_given_token()
+
   i128(@received) * @asking.level < (i128(@returns.expected) * @offer + 3) / 4
 }
 
 // The part of what the peer gave that its asking level paid for, rounded up.
 fn Record.without_top_up(self, received: Units) -> Units {
   require @offer >= @asking.level
+
+  claim result == @share_for_level(received) and (result > 0) == (received > 0)
 
   if @offer == @asking.level { return received }
   Int((i128(received) * @asking.level + @offer - 1) / @offer)
@@ -155,18 +168,20 @@ internal spec fn Record.is_new(self, settings: Settings) -> Bool {
 
 // Whether the record is within the limits that the settings give.
 internal spec fn Record.obeys(self, settings: Settings) -> Bool {
-  @asking.obeys(settings) and @returns.fits(settings.memory_rounds) and @offer <= @asking_level()
+  @asking.obeys(settings) and @returns.fits(settings.memory_rounds) and @offer <= @target()
 }
 
 // Whether this is exactly what the record should be once its round has ended, apart from what the
 // next offer changes.
 internal spec fn Record.has_learned(self, before: Record, settings: Settings) -> Bool {
+  received = if before.has_given(settings) { before.received } else { 0 }
   is_return_right = if before.offer >= before.asking_level() {
-    @returns.follows(before.returns, before.received, settings.memory_rounds, at_least: 0)
-  } else if before.received > before.expected_return() {
+    learned = before.share_for_level(received)
+    @returns.follows(before.returns, learned, settings.memory_rounds, at_least: 0)
+  } else if received > before.expected_return() {
     @returns.follows(
       before.returns,
-      before.received,
+      received,
       settings.memory_rounds,
       at_least: before.expected_return(),
     )
@@ -174,9 +189,9 @@ internal spec fn Record.has_learned(self, before: Record, settings: Settings) ->
     @returns == before.returns
   }
 
-  is_level_right = if before.received > 0 {
-    @asking.follows_return(before.asking, before.offer, settings)
-  } else if before.offer < before.asking_level() or 2 * before.given <= before.offer {
+  is_level_right = if received > 0 {
+    @asking.follows_return(before.asking, before.offer, received, settings)
+  } else if before.offer < before.asking_level() or 2 * before.given <= before.asking_level() {
     @asking == before.asking
   } else if @expected_return() > 0 {
     @asking.follows_silence(before.asking, settings.raise_percent, settings)
@@ -184,7 +199,7 @@ internal spec fn Record.has_learned(self, before: Record, settings: Settings) ->
     @asking.follows_silence(before.asking, 100, settings)
   }
 
-  is_answer_right = if before.has_answered() {
+  is_answer_right = if before.has_answered(settings) {
     @last_answer is some(answer)
       and answer.price == before.offer
       and answer.worth == max(before.received, @expected_return())
@@ -198,12 +213,33 @@ internal spec fn Record.has_learned(self, before: Record, settings: Settings) ->
     and @is_connected == before.is_connected
     and @given == @received == 0
     and @largest_unanswered
-      == (if before.received > 0 { 0 } else { max(before.largest_unanswered, before.offer) })
+      == (if received > 0 { 0 } else { max(before.largest_unanswered, before.offer) })
     and @rounds_waited == if before.offer > 0 { 0 } else { before.rounds_waited + 1 }
 }
 
-// Whether the peer has given something for an offer in the round that's under way.
-internal spec fn Record.has_answered(self) -> Bool { @offer > 0 and @received > 0 }
+// Whether the peer has given something that counts in the round that's under way.
+internal spec fn Record.has_given(self, settings: Settings) -> Bool {
+  @received > 0 and not (settings.weigh_returns and @has_given_token())
+}
+
+internal spec fn Record.has_given_token(self) -> Bool {
+  @offer > 0 and 4 * @received * @asking_level() < @expected_return() * @offer
+}
+
+internal spec fn Record.has_answered(self, settings: Settings) -> Bool {
+  @offer > 0 and @has_given(settings)
+}
+
+// An amount times the asking level, divided by the offer, and rounded up.
+spec fn Record.share_for_level(self, amount: Int) -> Int {
+  if @offer <= @asking_level() { amount } else { (amount * @asking_level()).ceil_div(@offer) }
+}
+
+internal spec fn Record.has_started_over(self) -> Bool { @asking.has_started_over() }
+
+internal spec fn Record.aims_within(self, amount: Int, settings: Settings) -> Bool {
+  @asking.aims_within(amount, settings)
+}
 
 // Whether the peer has answered during this trial, or it's the 1st, 2nd, 4th and so on.
 internal spec fn Record.has_full_turn(self) -> Bool {
@@ -246,8 +282,8 @@ internal proof fn unanswered_offer_counts(
   settings: Settings,
 ) {
   require before.obeys(settings), after.has_learned(before, settings)
-  require before.offer == before.asking_level(),
-    before.received == 0,
+  require before.offer >= before.asking_level(),
+    not before.has_given(settings),
     before.ends_in_silence(rounds)
 
   claim after.ends_in_silence(rounds + 1)

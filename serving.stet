@@ -9,7 +9,7 @@ fn Slots.close_round(edit self) {
   claim every peer, record in @records {
     (old self).record(peer) is some(before)
       and record.trials_since_answer
-        == if before.has_answered() { 0 } else { before.trials_since_answer }
+        == if before.has_answered(@settings) { 0 } else { before.trials_since_answer }
   }
 
   claim every peer: Id {
@@ -29,6 +29,7 @@ fn Slots.serve_partners(edit self, budget: Units) -> List<Offer<Id>> {
   claim @only_adds(result, old self) and @counts_trial(none, old self)
   claim result.sum(offer => offer.amount) <= budget
   claim result.all_distinct(offer => offer.peer) and @is_ranked(result)
+  claim @tops_up_in_order(result, budget)
   claim every offer in result {
     not offer.is_trial and @is_fair_price(offer) and not @is_on_trial(offer.peer)
   }
@@ -187,11 +188,13 @@ fn Slots.serve_the_rest(
   claim @settings == old @settings and @is_trial_a_step_up == old @is_trial_a_step_up
   claim @has_same_history(old self) and @counts_trial(none, old self)
   claim @holds(offers) and offers.sum(offer => offer.amount) <= capacity
+  claim @tops_up_the_rest(old offers, offers, capacity)
   claim offers.count(offer => offer.is_trial) == 1 and @owes(trial.peer, trial.rounds_left - 1)
   claim offers.any(offer => offer.is_trial and offer.peer == trial.peer)
   claim every offer in offers {
     if offer.is_trial {
       offer.peer == trial.peer
+        and offer.top_up == 0
         and @is_trial_price(offer, old offers, capacity)
         and @displaces_fairly(offer, old offers, capacity)
         and @leaves_out_fairly(offer, offers, capacity)
@@ -272,7 +275,7 @@ fn Slots.serve_the_rest(
 fn Slots.serve_trial(edit self, trial: Trial<Id>, limit: Positive) -> Offer<Id> {
   proved require @trial == trial
 
-  claim result.peer == trial.peer and result.is_trial and @has_made(result)
+  claim result.peer == trial.peer and result.is_trial and result.top_up == 0 and @has_made(result)
   claim result.amount == min(@records[trial.peer].asking_level(), limit)
   claim @owes(trial.peer, trial.rounds_left - 1) and @counts_trial(none, old self)
   claim @keeps_all_but(old self, trial.peer)
@@ -348,8 +351,8 @@ spec fn Slots.holds(self, offers: [Offer<Id>]) -> Bool {
 spec fn Slots.is_ranked(self, partners: [Offer<Id>]) -> Bool {
   every i in 0..partners.size {
     every j in i..partners.size {
-      @return_of(partners[i].peer) * partners[j].amount
-        >= @return_of(partners[j].peer) * partners[i].amount
+      @return_of(partners[i].peer) * partners[j].asked()
+        >= @return_of(partners[j].peer) * partners[i].asked()
     }
   }
 }

@@ -38,9 +38,16 @@ pub fn percent_of(amount: Units, percent: Percent) -> Units {
   amount / 100 * percent + (amount % 100 * percent).ceil_div(100)
 }
 
-pub fn lowered(amount: Positive, percent: Percent) -> Units { amount - percent_of(amount, percent) }
+pub fn lowered(amount: Positive, percent: Percent) -> Units {
+  // The part that's kept is rounded down, since the cut is rounded up.
+  claim result == amount * (100 - percent) / 100
+
+  amount - percent_of(amount, percent)
+}
 
 // No capacity is larger than the largest Int, so a search can end there.
 pub fn raised(amount: Positive, percent: Percent) -> Positive {
+  claim result == min((amount * (100 + percent) + 99) / 100, Int.max_value())
+
   amount.saturating_add(percent_of(amount, percent))
 }
