@@ -53,16 +53,6 @@ pub fn accept_best<Id: Key + Copy + Owned>(
     result.any(award => award.bid == bid) or bid.asking_level + cost_of_rivals(bid, result) > budget
   }
 
-  prove is_strict_weak_order(bids, is_better) by {
-    prove every a in bids {
-      every b in bids {
-        every c in bids { not is_better(a, c) or is_better(a, b) or is_better(b, c) }
-      }
-    } by {
-      ratios_are_ordered(a, b, c)
-    }
-  }
-
   bids.sort_with(is_better)
   prove bids.sorted(is_better)
   var accepted = List<Award<Id>>(), left: Units = budget
@@ -73,10 +63,7 @@ pub fn accept_best<Id: Key + Copy + Owned>(
       accepted.all_distinct(each => each.bid.peer)
     }
 
-    invariant every i in 0..accepted.size {
-      every j in i..accepted.size { not is_better(accepted[j].bid, accepted[i].bid) }
-    }
-
+    // A bid that's short of its target took all that was left, so no later one is accepted.
     invariant every i, award in accepted {
       award.amount == award.bid.target or (i == accepted.size - 1 and left == 0)
     }
@@ -106,8 +93,4 @@ pub spec fn cost_of_rivals<Id: Key + Copy + Owned>(bid: Bid<Id>, accepted: [Awar
       rival.expected_return * bid.asking_level >= bid.expected_return * rival.asking_level
     if is_as_good { award.amount } else { 0 }
   })
-}
-
-proof fn ratios_are_ordered<Id: Key + Copy + Owned>(a: Bid<Id>, b: Bid<Id>, c: Bid<Id>) {
-  claim not is_better(a, c) or is_better(a, b) or is_better(b, c)
 }

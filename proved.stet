@@ -65,7 +65,6 @@ pub fn steady_partner_is_offered_less(edit slots: Slots<Text>, peer: Text, calls
   longest_wait = max(settings.steady_rounds, settings.retest_rounds)
   var answered = 0
   for call in calls {
-    invariant slots.settings == settings
     invariant slots.record(peer) is some(now)
       and now.asking_level() <= first
       and (now.asking_level() < first

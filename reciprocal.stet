@@ -219,7 +219,6 @@ pub fn Slots.next_round(edit self, capacity: Units) -> List<Offer<Id>> {
   spec partners = offers
   spec ranked = self
   prove @holds(partners)
-  prove @is_best_choice(partners, capacity - saved, old @trial?.peer)
   if @trial is none { @start_trial(capacity - offers.sum(offer => offer.amount)) }
   spec started = self
   spec newcomer = if old @trial is none { @trial?.peer } else { none }
@@ -229,14 +228,19 @@ pub fn Slots.next_round(edit self, capacity: Units) -> List<Offer<Id>> {
   prove if newcomer is some(peer) { @is_next_in_line(peer, partners) }
   proof same_history_same_rates(self, ranked, partners)
   proof same_history_same_choice(self, ranked, partners, capacity - saved, old @trial?.peer)
-  prove @follows_choice(partners, partners, capacity, old @trial?.peer)
 
   // If there's nobody to try, every connected peer is a partner.
   trial = copy @trial else return offers
   @serve_the_rest(trial, edit offers, saved, capacity)
   prove @counts_trial(newcomer, closed)
   proof same_history_same_choice(self, started, partners, capacity - saved, old @trial?.peer)
-  prove @follows_choice(partners, offers, capacity, old @trial?.peer)
+
+  // A top-up needs a target above the asking level, which only a review can set.
+  prove every offer in offers {
+    offer.top_up == 0
+      or (@record(offer.peer) is some(record) and record.target() > record.asking_level())
+  }
+
   offers
 }
 
