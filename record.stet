@@ -41,7 +41,11 @@ pub fn Record.asking_level(self) -> Int {
 
 // What the peer is offered as a partner, if there's room. It's never below the asking level, and is
 // only above it with weigh_returns.
-pub fn Record.target(self) -> Int { @asking.target }
+pub fn Record.target(self) -> Int {
+  claim result == @asking.target
+
+  @asking.target
+}
 
 // The estimate of how much the peer gives back in a round.
 pub fn Record.expected_return(self) -> Int {
