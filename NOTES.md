@@ -1,7 +1,17 @@
 # Notes
 
 ## Open questions about the spec
-None.
+- **Should tokens be able to lose a peer for good?** Here they can, with `weigh_returns`. If a
+  peer's rate falls below a quarter of what it was, its real answers are tokens, and each stop
+  raises its level. Once that passes the capacity it gets no whole offer, so its return can't fall
+  any further (rule 7), and its answers stay tokens. At a capacity of 100, a lone peer that asks 75
+  and goes from giving 1,000 to 50 then brings nothing, where it brings 47 a round with the setting
+  off. The alternative is to let a token for an offer of at least the last price lower the return.
+- **Should a top-up give way to a stranger's trial?** Here it doesn't, so a peer that keeps
+  following takes all but the saved share, and hides any that asks for more than that. At a capacity
+  of 1,000, a peer that matches without limit hid one that gives 5,000 for 300: 773 came in a round,
+  and 4,767 with the setting off. The alternative is to count top-ups as spare capacity in a full
+  turn.
 
 ## Rules that must always hold
 1. I'm never told to give more than my capacity, top-ups included, and every offer is a whole number
@@ -13,8 +23,8 @@ None.
 5. Apart from the trial, my capacity goes first to the peers that give back the most per unit asked,
    and a peer that gives back nothing gets only trials.
 6. A steady partner is offered less, and one that stops is offered more. With `weigh_returns`, a
-   steady partner may be offered more, and a stop may shrink a topped-up offer. Either way, an asking
-   level rises only at a stop.
+   steady partner may be offered more, and a stop may shrink a topped-up offer. Either way, an
+   asking level rises only at a stop.
 7. A peer isn't marked down for a round in which it was offered less than it asks, or nothing.
 8. A partner gives way only to a peer that has answered an offer, and at a better rate than the
    partner's.
@@ -28,20 +38,22 @@ None.
 - A round with no capacity pauses a trial, and the peer gets the rest of its term afterward.
 - Without `weigh_returns`, any return at all counts as reciprocating, however small. So a peer that
   gives a trickle for any offer is lowered all the way to `min_offer`.
-- With `weigh_returns`, every rule treats a token as giving nothing. A gift is never a token, and nor
-  is anything from a peer that has no return.
-- With `weigh_returns`, a review takes the place of each cut of a steady peer, even one on trial, and
-  sets its target. A stop, or an answer to a trial offer below its asking level, sets the target to
-  the new level and forgets the previous review.
-- A partner is offered its target, or all that's left for partners. A top-up that was cut short isn't
-  made up from what the trial leaves.
+- With `weigh_returns`, every rule treats a token as giving nothing. A gift is never a token, and
+  nor is anything from a peer that has no return.
+- With `weigh_returns`, a review takes the place of each cut of a steady peer, even one on trial,
+  and sets its target. A stop, or an answer to a trial offer below its asking level, sets the target
+  to the new level and forgets the previous review.
+- A partner is offered its target, or all that's left for partners. A top-up that was cut short
+  isn't made up from what the trial leaves.
 - In a topped-up round, the return learns only the asking level's part of what the peer gave.
 - Trials are counted for full turns from a peer's last answer, or else from when it first joined. A
   gift doesn't restart that count, but it does clear the offers that a step up has to pass.
 - The offer that a peer last answered isn't among those that a step up has to pass.
-- A trial is a step up whenever its first offer is the largest yet, even if the saved share covers it.
+- A trial is a step up whenever its first offer is the largest yet, even if the saved share covers
+  it.
 - An answer sets the last price even if it was a late reaction to an earlier offer.
-- Peers with the same return per unit, or the same wait, are taken in the order that they first joined.
+- Peers with the same return per unit, or the same wait, are taken in the order that they first
+  joined.
 - A peer on trial can't become a partner until its term is over.
 - A trial that ends because its peer left still counts as that peer's turn.
 - A trial's offer shrinks when capacity does, even below `min_offer`.
@@ -50,7 +62,8 @@ None.
 - A silent round leads toward a raise only if the peer was offered its whole asking level, and was
   given more than half of that level. It lowers the peer's return if it was offered that level,
   however little it was given.
-- A gift from a peer that has no offer ends its run of silent rounds, but doesn't count toward a cut.
+- A gift from a peer that has no offer ends its run of silent rounds, but doesn't count toward a
+  cut.
 - A silent round that's short of a stop doesn't restart the count of returns toward a cut.
 - Only the latest cut can be undone. Once a peer has been steady at `min_offer`, or has had a review
   that left its level alone, a stop gets a raise.

@@ -42,9 +42,9 @@ demo/main.stet is a longer example, which prints how the offers to six peers set
 |-|-|
 | `Slots<Id>.new(settings)` | Starts with no peers. `Id` is any type that can be a Map's key. |
 | `join(peer)`, `leave(peer)` | Says that a peer has connected or gone. Its record is kept for good. |
-| `next_round(capacity)` | Ends the round, learns from it, and returns the next one's offers. Each has a `peer`, an `amount` and `is_trial`. Capacity may differ from round to round. |
+| `next_round(capacity)` | Ends the round, learns from it, and returns the next one's offers. Each has a `peer`, an `amount`, `is_trial` and a `top_up`, which the amount includes. Capacity may differ from round to round. |
 | `report(peer, given, received)` | Adds to this round's amounts. Report gifts from peers that have no offer too, since those can make them partners. It fails if the peer never joined, or a total overflows an Int. |
-| `record(peer)` | Returns the peer's `asking_level()`, `expected_return()`, `rounds_waited` and `last_answer`, whose `price` is the last price and whose `worth` per unit of that is the last rate. |
+| `record(peer)` | Returns the peer's `asking_level()`, `target()`, `expected_return()`, `rounds_waited` and `last_answer`, whose `price` is the last price and whose `worth` per unit of that is the last rate. |
 | `is_connected(peer)`, `trial` | Say who is here, and who is owed more rounds of trial. |
 
 Amounts are whole numbers, and passing a negative one panics. What you give and what you get may be
@@ -63,19 +63,44 @@ dropped, and can't be saved.
    isn't tried again for a while. Otherwise a peer that stops gets a raise, and one that has given
    nothing lately has its level doubled.
 3. **Partners.** Peers with a return are ranked by return per unit asked, and each that fits gets
-   its asking level. A share of capacity is held back for the trial.
-4. **Trial.** Of the other connected peers, the one that has waited longest gets a term. It's offered
-   its asking level, up to the saved share. In a *full turn* it may also use what the partners left.
-   That's its 1st, 2nd, 4th, 8th… trial since it last answered, and the rest of a trial in
-   which it answers. So may a *step up*, for its whole term. That's a trial whose first offer, with
-   what the partners left, is larger than any that the peer has had after the round when it last
-   gave.
+   its asking level, and any top-up (see below). A share of capacity is held back for the trial.
+4. **Trial.** Of the other connected peers, the one that has waited longest gets a term. It's
+   offered its asking level, up to the saved share. In a *full turn* it may also use what the
+   partners left. That's its 1st, 2nd, 4th, 8th… trial since it last answered, and the rest of a
+   trial in which it answers. So may a *step up*, for its whole term. That's a trial whose first
+   offer, with what the partners left, is larger than any that the peer has had after the round when
+   it last gave.
 5. **Giving way.** In a full turn, a peer that has answered before *needs* its last price or its
    asking level, whichever is less. If the partners left less, those whose return per unit is below
    its last rate give way, worst first, until there's enough, and it's offered just what it needs.
    If all of them together wouldn't free enough, none does. A partner that gives way isn't marked
    down, and can't have that round's trial.
 6. What the trial doesn't need goes to more partners. What nobody needs isn't offered.
+
+### Weighing returns
+
+By default any return at all counts, so a peer that gives back what it gets is cut to `min_offer`.
+**Turn on `weigh_returns` if peers give more for more,** as in a backup exchange, **or if they
+answer a low offer with a trickle.** Four peers that match up to 150 then bring about 580 a round,
+and not 4. Leave it off if each peer gives a fixed amount or nothing, since it finds no more from
+those, and has limits of its own. With it on:
+
+- **Tokens.** What a peer gives for an offer is a *token* if, per unit of that offer, it's less than
+  a quarter of the peer's return per unit asked. Every rule treats a token as nothing.
+- **Targets.** Each peer has a *target*, which is never below its asking level. Partners are still
+  ranked, and must fit, by asking level. Each in turn is offered its target, or all that's left for
+  partners. The part above the asking level is a *top-up*. A trial never has one, and a partner that
+  gives way frees its whole offer.
+- **Topped-up rounds.** The return learns what the peer gave, times its asking level, divided by the
+  offer. The last price and last rate use the real offer and amount.
+- **Reviews.** A steady peer gets a *review* in place of each cut. It *follows* if the larger of
+  this offer and its previous review's brought more, by at least half as large a share. So 20% more
+  offered needs 10% more back. If it follows, the target goes back to the previous offer if that was
+  larger, and is otherwise this offer plus `raise_percent`. If not, it's this offer less
+  `lower_percent`, or a raise if this offer was `min_offer`. A target below the asking level cuts
+  the level to it. A peer doesn't follow at its first review, or if the two offers are the same.
+- **Starting over.** A stop, or an answer to a trial offer below the asking level, sets the target
+  to the new level, and forgets the previous review.
 
 ### Limits
 
@@ -84,38 +109,58 @@ dropped, and can't be saved.
   `trial_percent` so that the share covers the most that a good peer asks.**
 - A peer that reacts a round late seems to answer a cut that it then refuses. If it stops just then,
   its last price is less than it asks.
-- Any return at all counts, so a peer that gives a trickle can collect the idle capacity.
+- Without `weigh_returns`, any return at all counts, so a peer that gives a trickle can collect the
+  idle capacity.
+
+With `weigh_returns`:
+- A top-up is served before any partner that's ranked lower, however little the extra brings. A peer
+  that keeps following can take all but the saved share, so the first limit above applies more
+  often.
+- A trickle is only a token beside a better return. A peer that gives 1 for less than 100, and 500
+  for more, isn't found unless it's offered 100, so keep `first_offer` high enough.
+- Real answers are tokens for a while after a peer's rate falls below a quarter, or a large gift
+  inflates its return. That raises its asking level, and if the level passes the capacity, the peer
+  can be lost for good. Tokens are measured against the offer, so deliver offers in full.
+- A review compares two single rounds. Keep `steady_rounds` above the number of rounds that peers
+  take to react, and use units small enough that one raise or cut changes what a peer gives.
+- The offer to a peer that follows never settles, but keeps moving up and down around its limit.
 
 ### Settings
 
 | Setting | Default | Meaning |
 |-|-|-|
 | `first_offer` | none | A stranger's asking level. Use your best guess at a typical one. |
-| `min_offer` | 1 | No asking level goes below this. Raise it if peers give in proportion to what they get. |
+| `min_offer` | 1 | No asking level goes below this. If peers give in proportion to what they get, raise it or turn on `weigh_returns`. |
 | `trial_percent` | 20 | The share of capacity that's saved for the trial, rounded up. |
 | `trial_rounds` | 3 | The length of a trial. |
 | `steady_rounds`, `lower_percent` | 3, 10 | How many rounds of return lead to a cut, and its size. |
 | `stop_rounds`, `raise_percent` | 2, 20 | How many silent rounds in a row lead to a raise, and its size. Keep `stop_rounds` above the number of rounds that peers take to react. |
 | `retest_rounds` | 40 | How many rounds of return come between a refused cut and the next. |
 | `memory_rounds` | 8 | How many rounds a return is averaged over. A partner that's silent for this many whole offers is dropped. |
+| `weigh_returns` | false | Whether tokens count as nothing, and peers that give more for more are topped up. |
 
 A round looks at every identity that has ever joined. It took about 0.1 ms with a thousand peers,
-and 0.2 s and 300 MB with a million.
+and 0.2 to 0.5 s and 330 MB with a million.
 
 ## What's proved
 
 These hold for any settings and amounts, and "return" and "asking level" mean the package's
-estimates. The proofs are checked for `Text` identities, and are about calls that return.
+estimates. With `weigh_returns`, a peer that gives a token has given nothing. The proofs are checked
+for `Text` identities, and are about calls that return.
 
 **Offers**
-- A round's offers are whole units that add up to no more than its capacity. They go to connected
-  peers, one each at most, and a partner is offered exactly its asking level.
+- A round's offers are whole units that add up to no more than its capacity, top-ups included. They
+  go to connected peers, one each at most. A partner is offered exactly its asking level plus its
+  top-up, and no more than its target. Without `weigh_returns` there are no top-ups.
+- Of the partners that are chosen first, only the lowest ranked can be short of its target, and then
+  it has all that was left for them. One that's chosen later is short only if no capacity is left.
+- No top-up takes an offer more than one raise above an offer that its peer has answered.
 - Partners are first chosen from the capacity less the saved share. A connected peer with a return,
   unless it's already on trial, is passed over only if it doesn't fit there beside the partners that
   give back at least as much per unit.
 - A partner gives way only to a peer in a full turn that needs more than the partners left, and has
-  answered an offer at a better rate than the partner's. Even then it keeps its offer if it fits
-  beside that need and the partners that give back at least as much per unit.
+  answered an offer at a better rate than the partner's. Even then it stays a partner if its asking
+  level fits beside that need and the partners that give back at least as much per unit.
 - A connected peer with a return that's left out doesn't fit in what's left idle.
 - A peer that has never given anything is only offered the one trial slot. So is one that has let
   `memory_rounds` offers of its whole asking level go by since it last gave.
@@ -126,6 +171,8 @@ estimates. The proofs are checked for `Text` identities, and are about calls tha
 - A round with any capacity has a trial if any connected peer is left out. A new trial goes to a
   peer that wasn't chosen as a partner, and no other such peer that's connected has waited longer. A
   wait counts from the peer's last offer, or else from when it first joined.
+- A trial has no top-up, and gets at least its peer's asking level or the saved share, whichever is
+  less.
 - In a full turn, if the partners left less than the peer needs and those below its last rate could
   free enough, it's offered exactly what it needs. Otherwise a trial is offered its peer's asking
   level, up to what the partners left in a full turn or a step up, and up to the saved share in any
@@ -135,20 +182,22 @@ estimates. The proofs are checked for `Text` identities, and are about calls tha
 - A stranger starts at `first_offer` with no return, and no asking level goes below `min_offer`.
 - A return never falls after a round in which the peer was offered less than its asking level, or
   nothing. Such a round only counts if the peer gave more than its return.
-- Otherwise a return is the mean, rounded up, of the latest `memory_rounds` rounds that count. It
-  starts again when the peer gives after it has fallen to zero.
+- Otherwise a return is the mean, rounded up, of the latest `memory_rounds` rounds that count, each
+  scaled for any top-up. It starts again when the peer gives after it has fallen to zero.
 - A last price and a last rate are set as "How it chooses" says when a peer answers an offer, and
   nothing else changes them.
 - Each cut, raise, doubling and undoing of a cut comes in the round, and by the amount, that the
   settings and NOTES.md say. Nothing else changes an asking level. It never rises after a round in
   which the peer gave something, and never falls after one in which it didn't.
-- While a partner gives something for each offer, it's never offered more than it has now. Unless
-  it's at `min_offer`, it's offered less after at most `steady_rounds` or `retest_rounds` of those,
-  whichever is longer.
-- While a partner gives nothing, its offers as a partner never fall. They're larger once it has been
-  given more than half of such an offer in `stop_rounds` rounds, unless they were the largest Int.
-  By then the peer may be outbid or no longer fit. It then gets no offer, or only a trial, which can
-  be smaller.
+- Tokens, reviews and starting over are exactly as "Weighing returns" says. Only a review sets a
+  target above its asking level. A token never lowers that level, or sets a last price or last rate.
+- Without `weigh_returns`, while a partner gives something for each offer, it's never offered more
+  than it has now. Unless it's at `min_offer`, it's offered less after at most `steady_rounds` or
+  `retest_rounds` of those, whichever is longer.
+- Top-ups aside, while a partner gives nothing, its offers as a partner never fall. They're larger
+  once it has been given more than half of its asking level in `stop_rounds` rounds of such offers,
+  unless they were the largest Int. By then the peer may be outbid or no longer fit. It then gets no
+  offer, or only a trial, which can be smaller.
 
 **Records**
 - No record is ever removed. Leaving and joining change nothing in it but whether the peer is
@@ -165,7 +214,7 @@ estimates. The proofs are checked for `Text` identities, and are about calls tha
 
 - How ties are broken, the order of a round's offers, and which partners get what a trial doesn't
   need. A plain model in tests/, which shares no code with the package, has to give the same offers,
-  estimates and waits after every call, for generated calls and settings.
+  estimates, targets and waits after every call, for generated calls and settings.
 - That the search works. The proofs show that the estimates follow the rules, and not that they come
   near the truth. Against simulated peers, with and without a round's lag, the offers settle within
   about one cut of the true asking level, and at least 90% of the possible return comes in. Other
@@ -173,3 +222,6 @@ estimates. The proofs are checked for `Text` identities, and are about calls tha
   ones win back the best partner from a poorer crowd, and find a stranger when capacity opens up,
   with peers that answer in the same round. Most use the default settings, and in each a good peer
   can be tried at what it asks.
+- That weighing returns pays. Simulated peers that match what they get, up to a limit, give at least
+  90% of it and get at most 25% more than it. One that gives a trickle below its price still brings
+  over 90% of its full return, and one that gives a fixed amount isn't overpaid.
