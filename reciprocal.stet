@@ -228,19 +228,14 @@ pub fn Slots.next_round(edit self, capacity: Units) -> List<Offer<Id>> {
   prove if newcomer is some(peer) { @is_next_in_line(peer, partners) }
   proof same_history_same_rates(self, ranked, partners)
   proof same_history_same_choice(self, ranked, partners, capacity - saved, old @trial?.peer)
+  proof top_ups_need_weighing(self, offers)
 
   // If there's nobody to try, every connected peer is a partner.
   trial = copy @trial else return offers
   @serve_the_rest(trial, edit offers, saved, capacity)
   prove @counts_trial(newcomer, closed)
   proof same_history_same_choice(self, started, partners, capacity - saved, old @trial?.peer)
-
-  // A top-up needs a target above the asking level, which only a review can set.
-  prove every offer in offers {
-    offer.top_up == 0
-      or (@record(offer.peer) is some(record) and record.target() > record.asking_level())
-  }
-
+  proof top_ups_need_weighing(self, offers)
   offers
 }
 

@@ -129,3 +129,12 @@ proof fn rivals_are_kept<Id: Key + Copy + Owned>(
     slots.spent_on_rivals(record, partners[..kept]) == slots.spent_on_rivals(record, partners)
   }
 }
+
+// A top-up needs a target above the asking level, which only a review can set.
+proof fn top_ups_need_weighing<Id: Key + Copy + Owned>(slots: Slots<Id>, offers: [Offer<Id>]) {
+  require every offer in offers {
+    if offer.is_trial { offer.top_up == 0 } else { slots.is_fair_price(offer) }
+  }
+
+  claim every offer in offers { offer.top_up == 0 or slots.settings.weigh_returns }
+}
