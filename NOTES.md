@@ -1,17 +1,11 @@
 # Notes
 
 ## Open questions about the spec
-- **Should tokens be able to lose a peer for good?** Here they can, with `weigh_returns`. If a
-  peer's rate falls below a quarter of what it was, its real answers are tokens, and each stop
-  raises its level. Once that passes the capacity it gets no whole offer, so its return can't fall
-  any further (rule 7), and its answers stay tokens. At a capacity of 100, a lone peer that asks 75
-  and goes from giving 1,000 to 50 then brings nothing, where it brings 47 a round with the setting
-  off. The alternative is to let a token for an offer of at least the last price lower the return.
-- **Should a top-up give way to a stranger's trial?** Here it doesn't, so a peer that keeps
-  following takes all but the saved share, and hides any that asks for more than that. At a capacity
-  of 1,000, a peer that matches without limit hid one that gives 5,000 for 300: 773 came in a round,
-  and 4,767 with the setting off. The alternative is to count top-ups as spare capacity in a full
-  turn.
+- **Should a suspension be able to end a trial?** Here it can't. The ticket has the others served as
+  if a suspended peer were away, which would end its trial, but SPEC.md and rule 2 let only leaving
+  do that. So `suspend` fails with `:on_trial` while the peer is owed more rounds of trial, and a
+  peer that sends corrupt blocks keeps up to `trial_rounds` - 1 more offers, unless the caller calls
+  `leave` first. The alternative is to make rule 2 "unless the peer leaves or is suspended".
 
 ## Rules that must always hold
 1. I'm never told to give more than my capacity, top-ups included, and every offer is a whole number
@@ -21,7 +15,7 @@
 4. Nobody erases a record by reconnecting, or changes a last price, a last rate, a target or a
    previous review that way.
 5. Apart from the trial, my capacity goes first to the peers that give back the most per unit asked,
-   and a peer that gives back nothing gets only trials.
+   of those that aren't away or sitting out, and a peer that gives back nothing gets only trials.
 6. A steady partner is offered less, and one that stops is offered more. With `weigh_returns`, a
    steady partner may be offered more, and a stop may shrink a topped-up offer. Either way, an
    asking level rises only at a stop.
@@ -31,10 +25,17 @@
 9. No top-up takes an offer more than one raise above an offer that its peer has answered.
 10. A trial keeps first call on the saved share, and never has a top-up.
 11. A token never lowers an asking level.
+12. A peer gets no offer in a round that it sits out.
+13. Reconnecting never shortens a suspension.
+14. If nobody is ever suspended, suspensions make no difference to any answer.
 
 ## Other rules that a user would notice
-- Every connected peer that isn't a partner is eligible for a trial, even one that has never given.
-- Time away counts as waiting, so reconnecting neither gains nor loses a place in line.
+- Every connected peer that isn't a partner or sitting out is eligible for a trial, even one that
+  has never given.
+- Time away or sitting out counts as waiting, so neither gains nor loses a peer its place in line.
+- A peer can be suspended in the last round of its trial, but not while its trial is paused.
+  Suspending it for 0 rounds succeeds even during a trial.
+- Lifting a suspension brings no offer until the next round.
 - A round with no capacity pauses a trial, and the peer gets the rest of its term afterward.
 - Without `weigh_returns`, any return at all counts as reciprocating, however small. So a peer that
   gives a trickle for any offer is lowered all the way to `min_offer`.
@@ -45,6 +46,9 @@
   to the new level and forgets the previous review.
 - A partner is offered its target, or all that's left for partners. A top-up that was cut short
   isn't made up from what the trial leaves.
+- A top-up doesn't give way to a stranger's trial, and isn't spare capacity in a full turn.
+- A token for an offer below the asking level never lowers a return, even if that offer was at least
+  the last price.
 - In a topped-up round, the return learns only the asking level's part of what the peer gave.
 - Trials are counted for full turns from a peer's last answer, or else from when it first joined. A
   gift doesn't restart that count, but it does clear the offers that a step up has to pass.
