@@ -2,7 +2,7 @@
 // reciprocate, and saves a slot to try strangers.
 //
 // Call `join` and `leave` as peers come and go, `next_round` to get a round's offers, and `report`
-// to say what was given and received in it.
+// to say what was given and received in it. Call `suspend` to stop serving a peer for a while.
 
 pub module
 
@@ -45,6 +45,17 @@ pub ReportError is Shown {
   }
 }
 
+pub type SuspendError = unknown_peer | on_trial
+
+pub SuspendError is Shown {
+  fn text(self) -> Text {
+    match self {
+      :unknown_peer => "the peer has never joined"
+      :on_trial => "the peer is owed more rounds of its trial"
+    }
+  }
+}
+
 // Id is whatever identifies a peer from one connection to the next, such as its public key.
 pub type Slots<Id: Key + Copy + Owned> {
   pub readonly settings: Settings,
@@ -76,7 +87,8 @@ pub fn Slots.is_connected(self, peer: Id) -> Bool {
   @records.get(peer) is some(record) and record.is_connected
 }
 
-// Makes a peer available from the next round on. One that has been here before keeps its record.
+// Lets a peer be served from the next round on. One that has been here before keeps its record, and
+// what's left of any suspension.
 pub fn Slots.join(edit self, peer: Id) {
   claim @is_connected(peer) and @trial == old @trial
   claim @keeps_all_but(old self, peer)
@@ -103,6 +115,16 @@ pub fn Slots.leave(edit self, peer: Id) {
 
   if @is_on_trial(peer) { @trial = none }
   if edit @records.get(peer) is some(record) { record.is_connected = false }
+}
+
+// Has a peer sit out this many rounds after the one that's under way, whether or not it's
+// connected. That replaces what's left of any earlier suspension, so 0 lifts one. A trial lasts its
+// full term unless its peer leaves, so a peer that's owed more rounds of one can't be made to sit
+// any out.
+pub fn Slots.suspend(edit self, peer: Id, rounds: Units) fails SuspendError {
+  if rounds > 0 and @is_on_trial(peer) { fail :on_trial }
+  edit record = @records.get(peer) else fail :unknown_peer
+  record.suspend(rounds)
 }
 
 // Adds to what a peer was given, and what it gave back, in this round. The peer needn't have an
@@ -230,7 +252,7 @@ pub fn Slots.next_round(edit self, capacity: Units) -> List<Offer<Id>> {
   proof same_history_same_choice(self, ranked, partners, capacity - saved, old @trial?.peer)
   proof top_ups_need_weighing(self, offers)
 
-  // If there's nobody to try, every connected peer is a partner.
+  // If there's nobody to try, every available peer is a partner.
   trial = copy @trial else return offers
   @serve_the_rest(trial, edit offers, saved, capacity)
   prove @counts_trial(newcomer, closed)

@@ -14,6 +14,9 @@ pub data Answer {
 
 pub type Record {
   internal is_connected: Bool = true,
+  // Whether the peer sits out the round that's under way, and how many more it has to after that.
+  internal is_sitting_out: Bool = false,
+  pub readonly rounds_to_sit_out: Units = 0,
   // These three are about the round that's under way. The offer is 0 if the peer has none.
   internal offer: Units = 0,
   internal given: Units = 0,
@@ -54,12 +57,20 @@ pub fn Record.expected_return(self) -> Int {
   @returns.expected
 }
 
+// Has the peer sit out this many rounds after the one that's under way, in place of any others.
+internal fn Record.suspend(edit self, rounds: Units) { @rounds_to_sit_out = rounds }
+
+// Whether the peer is connected, and has no round to sit out, now or to come.
+internal fn Record.is_available(self) -> Bool {
+  @is_connected and not @is_sitting_out and @rounds_to_sit_out == 0
+}
+
 // Whether the peer could be served in this round, and isn't yet.
 internal fn Record.is_waiting(self) -> Bool {
-  // The claims about who is left out rely on this, so no connected peer may be overlooked.
-  claim result == (@is_connected and @offer == 0)
+  // The claims about who is left out rely on this, so no available peer may be overlooked.
+  claim result == (@is_available() and @offer == 0)
 
-  @is_connected and @offer == 0
+  @is_available() and @offer == 0
 }
 
 // Whether the peer's trial may use capacity that no partner is using, and have poorer partners give
@@ -77,8 +88,8 @@ internal fn Record.is_outbid_by(self, answer: Answer) -> Bool {
   i128(@expected_return()) * answer.price < i128(answer.worth) * @asking_level()
 }
 
-// Learns from the round, and clears its amounts. It makes no difference whether the peer is still
-// connected, or it could escape a bad round by leaving.
+// Learns from the round, clears its amounts, and uses up a round of any suspension. It makes no
+// difference whether the peer is still connected, or it could escape a bad round by leaving.
 internal fn Record.close_round(edit self, settings: Settings) {
   claim @is_connected == old @is_connected and @offer == 0
   claim @rounds_waited == if old @offer > 0 { 0 } else { old @rounds_waited + 1 }
@@ -121,6 +132,9 @@ internal fn Record.close_round(edit self, settings: Settings) {
   @offer = 0
   @given = 0
   @received = 0
+
+  @is_sitting_out = @rounds_to_sit_out > 0
+  if @is_sitting_out { @rounds_to_sit_out -= 1 }
 }
 
 // The same change as a value, so that a claim can compare two of them.

@@ -1,0 +1,188 @@
+// Suspending a peer for a number of rounds.
+
+import reciprocal { Offer, Record, Settings, Slots, Units }
+import sim
+import tasks
+
+const usual = Settings { first_offer: 10 }
+
+fn with_peers(peers: [Str], settings: Settings = usual) -> Slots<Text> {
+  var slots = Slots<Text>.new(settings)
+  for peer in peers { slots.join(peer) }
+  slots
+}
+
+fn ann(slots: Slots<Text>) -> Record { slots.record("ann") else panic("Ann has joined") }
+
+// For any offer, Ann gives 40, Bo gives 20, and the others give nothing.
+fn fixed(offer: Offer<Text>) -> Units {
+  match offer.peer {
+    "ann" => 40
+    "bo" => 20
+    else => 0
+  }
+}
+
+// Plays rounds in which each offer is given in full, and answered as `gives` says. Returns each
+// round's offers as text.
+fn run(
+  edit slots: Slots<Text>,
+  rounds: Int,
+  gives: fn(Offer<Text>) -> Units,
+  capacity: Units = 50,
+) -> List<Text> {
+  var played = List<Text>()
+  for _ in 0..rounds {
+    offers = slots.next_round(capacity)
+    for offer in offers {
+      slots.report(offer.peer, given: offer.amount, received: gives(offer))
+    }
+
+    played.push(offers.map(shown).join(" "))
+  }
+
+  played
+}
+
+// A trial has a ? after it, and a top-up is shown in brackets.
+fn shown(offer: Offer<Text>) -> Text {
+  top_up = if offer.top_up > 0 { "({offer.top_up})" } else { "" }
+  "{offer.peer}={offer.amount}{top_up}{if offer.is_trial { "?" } else { "" }}"
+}
+
+// Ann is alone, and has just answered her first offer as a partner.
+fn with_ann_as_partner() -> Slots<Text> {
+  var slots = with_peers(["ann"])
+  expect run(edit slots, 4, fixed) == ["ann=10?", "ann=10?", "ann=10?", "ann=9"]
+  slots
+}
+
+test "a suspended peer sits out its rounds, and comes back to its estimates" {
+  var slots = with_ann_as_partner()
+  slots.suspend("ann", 2)
+  expect ann(slots).rounds_to_sit_out == 2 and slots.is_connected("ann")
+  for left in [1, 0] {
+    expect run(edit slots, 1, fixed) == [""]
+    expect ann(slots).rounds_to_sit_out == left and slots.is_connected("ann")
+  }
+
+  expect run(edit slots, 1, fixed) == ["ann=9"] and slots.is_connected("ann")
+  expect ann(slots).expected_return() == 40 and ann(slots).rounds_waited == 2
+}
+
+test "a round with no capacity, or while the peer is away, is one of its rounds" {
+  var slots = with_ann_as_partner()
+  slots.suspend("ann", 3)
+  expect run(edit slots, 1, fixed, capacity: 0) == [""]
+  slots.leave("ann")
+  expect run(edit slots, 1, fixed) == [""]
+  slots.join("ann")
+  expect run(edit slots, 2, fixed) == ["", "ann=9"]
+}
+
+test "a peer that's away can be suspended, and stays away" {
+  var slots = with_ann_as_partner()
+  slots.leave("ann")
+  slots.suspend("ann", 2)
+  expect not slots.is_connected("ann")
+  slots.join("ann")
+  expect run(edit slots, 3, fixed) == ["", "", "ann=9"]
+}
+
+test "a second suspension replaces what's left of the first" {
+  var slots = with_ann_as_partner()
+  slots.suspend("ann", Int.max_value())
+  expect run(edit slots, 1, fixed) == [""] and ann(slots).rounds_to_sit_out == Int.max_value() - 1
+
+  var lifted = copy slots
+  lifted.suspend("ann", 0)
+  expect run(edit lifted, 1, fixed) == ["ann=9"]
+  slots.suspend("ann", 1)
+  expect run(edit slots, 2, fixed) == ["", "ann=9"]
+}
+
+test "the others get a suspended partner's capacity" {
+  var slots =
+    with_peers(["ann", "bo", "cy"], Settings { ..usual, trial_rounds: 1, steady_rounds: 20 })
+  expect run(edit slots, 3, fixed, capacity: 20) == ["ann=10?", "ann=10 bo=10?", "ann=10 cy=10?"]
+  slots.suspend("ann", 2)
+  expect run(edit slots, 3, fixed, capacity: 20) == ["bo=10 cy=10?", "bo=10 cy=4?", "ann=10 bo=10?"]
+}
+
+test "a suspended stranger is passed over for trials, and keeps its place in line" {
+  var slots = with_peers(["ann", "bo", "cy"])
+  slots.suspend("ann", 4)
+  expect run(edit slots, 7, _ => 0)
+    == ["bo=10?", "bo=10?", "bo=20?", "cy=10?", "cy=10?", "cy=20?", "ann=10?"]
+}
+
+test "a gift from a peer that's sitting out can make it a partner afterward" {
+  var slots = with_peers(["ann"])
+  slots.suspend("ann", 2)
+  expect run(edit slots, 1, fixed) == [""]
+  slots.report("ann", given: 0, received: 30)
+  expect run(edit slots, 2, fixed) == ["", "ann=10"]
+}
+
+test "a suspended peer keeps its target and its previous review" {
+  var slots = with_peers(["ann"], Settings {
+    first_offer: 100,
+    steady_rounds: 1,
+    trial_rounds: 1,
+    memory_rounds: 1,
+    weigh_returns: true,
+  })
+
+  expect run(edit slots, 5, offer => min(offer.amount, 150), capacity: 1000)[4] == "ann=144(54)"
+  slots.suspend("ann", 2)
+  expect run(edit slots, 4, offer => min(offer.amount, 150), capacity: 1000)
+    == ["", "", "ann=173(83)", "ann=155(65)"]
+}
+
+test "an offer stands in the round when its peer is suspended, and so does the silence after it" {
+  var slots = with_peers(["ann"])
+  slots.report("ann", given: 0, received: 30)
+  expect slots.next_round(50).map(shown) == ["ann=10"]
+  slots.suspend("ann", 1)
+  slots.report("ann", given: 10, received: 0)
+  expect run(edit slots, 1, fixed) == [""] and ann(slots).expected_return() == 15
+}
+
+test "a peer that has never joined can't be suspended" {
+  var slots = with_peers([])
+  expect slots.suspend("zed", each(0, 2)) fails :unknown_peer
+  expect slots.record("zed") is none
+  slots.join("zed")
+  expect run(edit slots, 1, fixed) == ["zed=10?"]
+}
+
+test "a peer can't be suspended until the last round of its trial, even if that's paused" {
+  var slots = with_peers(["ann", "cy"])
+  for (capacity, offers) in [(50, "ann=10?"), (0, ""), (50, "ann=10?")] {
+    expect run(edit slots, 1, fixed, capacity) == [offers]
+    expect slots.suspend("ann", 1) fails :on_trial
+    slots.suspend("ann", 0)
+  }
+
+  expect run(edit slots, 1, fixed) == ["ann=10?"]
+  slots.suspend("ann", 1)
+  expect run(edit slots, 2, fixed) == ["cy=10?", "ann=9 cy=10?"]
+}
+
+test "a peer on trial can be suspended once it has left, and joining doesn't undo that" {
+  var slots = with_peers(["ann", "cy"])
+  expect run(edit slots, 1, fixed) == ["ann=10?"]
+  slots.leave("ann")
+  slots.suspend("ann", 2)
+  slots.join("ann")
+  expect run(edit slots, 3, fixed) == ["cy=10?", "cy=10?", "ann=10 cy=20?"]
+}
+
+test "a negative number of rounds panics" {
+  rounds = each(-1, Int.min_value())
+  sim.allow_panics(1)
+  expect tasks.isolated(() => {
+    var slots = with_peers(["ann"])
+    slots.suspend("ann", rounds) catch _ {}
+  }) fails tasks.StopReport { .. }
+}
