@@ -2,7 +2,7 @@
 // Every offer, estimate and wait has to match exactly.
 
 import random
-import reciprocal { Offer, Settings, Slots, Trial, Units }
+import reciprocal { Offer, Settings, Slots, SuspendError, Trial, Units }
 import ./learner { Learner, Round, share }
 
 type Name = ann | bo | cy | di | ed
@@ -13,6 +13,8 @@ type Peer {
   this_round: Round = Round {},
   // The first round in which the peer went without an offer, counting the one that it joined in.
   waiting_since: Int,
+  // It sits out every round up to and including this one.
+  suspended_through: i128 = 0,
   trials_since_answer: Int = 0,
   // Its offer in each round after the one in which it last gave.
   offers_since_return: List<Int> = [],
@@ -35,6 +37,14 @@ fn Model.join(edit self, name: Name) {
 fn Model.leave(edit self, name: Name) {
   if @peers.has(name) { @peers[name].is_connected = false }
   if @trial?.peer == name { @trial = none }
+}
+
+// Returns why the call is refused, if it is.
+fn Model.suspend(edit self, name: Name, rounds: Int) -> SuspendError? {
+  if not @peers.has(name) { return :unknown_peer }
+  if @trial?.peer == name and rounds != 0 { return :on_trial }
+  @peers[name].suspended_through = i128(@round) + rounds
+  none
 }
 
 fn Model.next_round(edit self, capacity: Int) -> List<Offer<Name>> {
@@ -121,7 +131,9 @@ fn Model.add_trial(edit self, edit offers: List<Offer<Name>>, saved: Int, capaci
 
 fn Model.unserved(self, offers: [Offer<Name>]) -> List<Name> {
   @peers.keys().filter(name => {
-    @peers[name].is_connected and not offers.any(offer => offer.peer == name)
+    @peers[name].is_connected
+      and @round > @peers[name].suspended_through
+      and not offers.any(offer => offer.peer == name)
   })
 }
 
@@ -150,6 +162,22 @@ fn Both.leave(edit self, name: Name) {
   @slots.leave(name)
   @model.leave(name)
   @expect_same_state()
+}
+
+fn Both.suspend(edit self, name: Name, rounds: Units) {
+  match @model.suspend(name, rounds) {
+    none => @slots.suspend(name, rounds)
+    some(:unknown_peer) => expect @slots.suspend(name, rounds) fails :unknown_peer
+    some(:on_trial) => expect @slots.suspend(name, rounds) fails :on_trial
+  }
+
+  @expect_same_state()
+}
+
+// Now and then suspends a peer for a few rounds or for good, or lifts its suspension.
+fn Both.maybe_suspend(edit self, edit rng: random.Rng) {
+  if rng.below(4) > 0 { return }
+  @suspend(Name.all[rng.below(5)], if rng.below(12) == 0 { Int.max_value() } else { rng.below(8) })
 }
 
 fn Both.report(edit self, name: Name, given: Units, received: Units) {
@@ -181,6 +209,7 @@ fn Both.expect_same_state(self) {
   for name, peer in @model.peers {
     record = @slots.record(name) else panic("a record was lost")
     expect @slots.is_connected(name) == peer.is_connected
+    expect record.rounds_to_sit_out == max(peer.suspended_through - @model.round, 0)
     expect record.asking_level() == @model.level_of(name)
     expect record.target() == peer.learner.target
     expect record.expected_return() == @model.return_of(name)
@@ -194,7 +223,7 @@ fn Both.expect_same_state(self) {
   }
 }
 
-type Step = join(Name) | leave(Name) | report(Name, u8, u8) | round(u8)
+type Step = join(Name) | leave(Name) | suspend(Name, Units) | report(Name, u8, u8) | round(u8)
 
 fn compare(settings: Settings, steps: [Step]) {
   var both = Both.new(settings)
@@ -202,6 +231,7 @@ fn compare(settings: Settings, steps: [Step]) {
     match step {
       :join(name) => both.join(name)
       :leave(name) => both.leave(name)
+      :suspend(name, rounds) => both.suspend(name, rounds)
       :report(name, given, received) => both.report(name, given, received)
       :round(capacity) => _ = both.next_round(capacity)
     }
@@ -218,8 +248,10 @@ test "the offers match the model's" (trial_rounds: Few, trial_fifths: Few, steps
 // Generated lists are short, and seldom get as far as a crowd of partners.
 test "the offers match the model's in long runs" (seed: u32, trial_rounds: Few, first_offer: Few) {
   var rng = random.new(seed), steps = List<Step>()
+  has_suspensions = each(false, true)
   for _ in 0..400 {
     name = Name.all[rng.below(5)]
+    if has_suspensions and rng.below(10) == 0 { steps.push(:suspend(name, rng.below(8))) }
     steps.push(match rng.below(12) {
       0 => :leave(name)
       1..=2 => :join(name)
@@ -256,8 +288,10 @@ test "the learning matches the model's for peers that react" (seed: u32) {
   var rng = random.new(seed)
   var both = Both.new(Settings { ..random_settings(edit rng), weigh_returns: each(false, true) })
   var prices = List.filled_by(5, _ => rng.below(40))
+  has_suspensions = each(false, true)
   for name in Name.all { both.join(name) }
   for _ in 0..200 {
+    if has_suspensions { both.maybe_suspend(edit rng) }
     for offer in both.next_round(if rng.below(20) == 0 { 0 } else { rng.below(200) }) {
       given = if rng.below(8) == 0 { rng.below(offer.amount) } else { offer.amount }
       received = if given >= prices[Int(offer.peer)] { 1 + rng.below(50) } else { 0 }
@@ -283,8 +317,10 @@ test "the top-ups match the model's for peers that give more for more" (seed: u3
   var both = Both.new(Settings { ..random_settings(edit rng), weigh_returns: true })
   percents = List.filled_by(5, _ => 10 + rng.below(300))
   var limits = List.filled_by(5, _ => rng.below(200))
+  has_suspensions = each(false, true)
   for name in Name.all { both.join(name) }
   for _ in 0..200 {
+    if has_suspensions { both.maybe_suspend(edit rng) }
     for offer in both.next_round(if rng.below(8) == 0 { rng.below(300) } else { 200 }) {
       at = Int(offer.peer)
       given = if rng.below(8) == 0 { rng.below(offer.amount) } else { offer.amount }

@@ -1,5 +1,6 @@
 // Suspending a peer for a number of rounds.
 
+import random
 import reciprocal { Offer, Record, Settings, Slots, Units }
 import sim
 import tasks
@@ -185,4 +186,32 @@ test "a negative number of rounds panics" {
     var slots = with_peers(["ann"])
     slots.suspend("ann", rounds) catch _ {}
   }) fails tasks.StopReport { .. }
+}
+
+test "the others are served just as if a suspended peer were away" (seed: u32) {
+  var rng = random.new(seed)
+  peers: List<Str> = ["ann", "bo", "cy", "di"]
+  settings = Settings { ..usual, trial_rounds: 1 + rng.below(3), weigh_returns: each(false, true) }
+  var suspended = with_peers(peers, settings), away = with_peers(peers, settings)
+  for _ in 0..30 {
+    peer = peers[rng.below(4)]
+    if suspended.trial?.peer != peer {
+      rounds = rng.below(6)
+      suspended.suspend(peer, rounds)
+      away.leave(peer)
+      expect_same_offers(edit suspended, edit away, rounds, edit rng)
+      away.join(peer)
+    }
+
+    expect_same_offers(edit suspended, edit away, rng.below(4), edit rng)
+  }
+}
+
+fn expect_same_offers(edit a: Slots<Text>, edit b: Slots<Text>, rounds: Int, edit rng: random.Rng) {
+  for _ in 0..rounds {
+    capacity = rng.below(60)
+    gives_up_to = rng.below(30)
+    expect run(edit a, 1, offer => min(fixed(offer), gives_up_to), capacity)
+      == run(edit b, 1, offer => min(fixed(offer), gives_up_to), capacity)
+  }
 }
