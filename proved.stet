@@ -3,7 +3,12 @@
 import ./reciprocal { Offer, Record, Settings, Slots, Units }
 import ./record { unanswered_offer_counts }
 
-pub type Call = join(Text) | leave(Text) | report(Text, Units, Units) | next_round(Units)
+pub type Call =
+  | join(Text)
+  | leave(Text)
+  | suspend(Text, Units)
+  | report(Text, Units, Units)
+  | next_round(Units)
 
 // Whatever else happens, a peer that doesn't leave gets each round that its trial is owed, in the
 // first rounds that have any capacity. Returns true if it did, or the calls ran out first.
@@ -18,6 +23,7 @@ pub fn trial_lasts_its_term(edit slots: Slots<Text>, calls: [Call]) -> Bool {
     match call {
       :join(peer) => slots.join(peer)
       :leave(peer) => if peer != trial.peer { slots.leave(peer) }
+      :suspend(peer, rounds) => slots.suspend(peer, rounds) catch _ {}
       :report(peer, given, received) => slots.report(peer, given, received) catch _ {}
       :next_round(capacity) => {
         offers = slots.next_round(capacity)
@@ -210,6 +216,36 @@ pub fn end_round_of_token(edit slots: Slots<Text>, peer: Text, capacity: Units) 
   _ = slots.next_round(capacity)
 }
 
+// A peer that's suspended gets no offer in that many rounds, whatever their capacity and however
+// often it reconnects, and after those it's available whenever it's connected. Returns true if that
+// held until the calls ran out or the peer was suspended again.
+pub fn suspension_lasts_its_rounds(
+  edit slots: Slots<Text>,
+  peer: Text,
+  rounds: Units,
+  calls: [Call],
+) -> Bool {
+  claim result
+
+  slots.suspend(peer, rounds) catch _ { return true }
+  var begun = 0
+  for call in calls {
+    invariant slots.record(peer) is some(now) and now.rounds_to_sit_out == max(rounds - begun, 0)
+
+    if call is :suspend(anyone, _) and anyone == peer { break }
+    offer = offer_from(edit slots, call, peer)
+    if call is not :next_round(_) { continue }
+    begun += 1
+    if begun <= rounds {
+      if offer is not none { return false }
+    } else if record_of(slots, peer).is_available() != slots.is_connected(peer) {
+      return false
+    }
+  }
+
+  true
+}
+
 // Makes a call, and returns the peer's offer if the call began a round in which it has one.
 fn offer_from(edit slots: Slots<Text>, call: Call, peer: Text) -> Offer<Text>? {
   require slots.record(peer) is not none
@@ -222,11 +258,14 @@ fn offer_from(edit slots: Slots<Text>, call: Call, peer: Text) -> Offer<Text>? {
       after.has_learned(before, slots.settings)
     } else {
       after.has_same_estimates(before)
+        and (after.rounds_to_sit_out == before.rounds_to_sit_out
+          or (call is :suspend(anyone, _) and anyone == peer))
     }
 
   claim if result is some(offer) {
     call is :next_round(_)
       and slots.record(peer) is some(after)
+      and after.is_available()
       and offer.amount <= after.target()
       and if offer.is_trial {
         offer.top_up == 0
@@ -238,6 +277,7 @@ fn offer_from(edit slots: Slots<Text>, call: Call, peer: Text) -> Offer<Text>? {
   match call {
     :join(anyone) => slots.join(anyone)
     :leave(anyone) => slots.leave(anyone)
+    :suspend(anyone, rounds) => slots.suspend(anyone, rounds) catch _ {}
     :report(anyone, given, received) => slots.report(anyone, given, received) catch _ {}
     :next_round(capacity) =>
       return slots.next_round(capacity).first_where(offer => offer.peer == peer)

@@ -67,7 +67,7 @@ pub type Slots<Id: Key + Copy + Owned> {
   is_trial_a_step_up: Bool = false,
 }
   claim if @trial is some(trial) {
-    @records.get(trial.peer) is some(record) and record.is_connected
+    @records.get(trial.peer) is some(record) and record.is_available()
   }
 
   // No asking level is below min_offer, no offer is above its peer's target, and no record has let
@@ -122,6 +122,18 @@ pub fn Slots.leave(edit self, peer: Id) {
 // full term unless its peer leaves, so a peer that's owed more rounds of one can't be made to sit
 // any out.
 pub fn Slots.suspend(edit self, peer: Id, rounds: Units) fails SuspendError {
+  claim @trial == old @trial and @keeps_all_but(old self, peer)
+  claim if fails { identical(self, old self) }
+  claim if (old self).record(peer) is some(before) {
+    if rounds > 0 and old @trial?.peer == peer {
+      fails :on_trial
+    } else {
+      succeeds and @record(peer) is some(after) and identical(after, before.with_suspension(rounds))
+    }
+  } else {
+    fails :unknown_peer
+  }
+
   if rounds > 0 and @is_on_trial(peer) { fail :on_trial }
   edit record = @records.get(peer) else fail :unknown_peer
   record.suspend(rounds)
@@ -149,10 +161,11 @@ pub fn Slots.report(edit self, peer: Id, given: Units, received: Units) fails Re
 // Ends the round, learns from its reports, and returns the next round's offers. With no capacity
 // there are none, and a trial that's under way is paused.
 pub fn Slots.next_round(edit self, capacity: Units) -> List<Offer<Id>> {
-  // The offers fit in the capacity, go to connected peers, and are the ones in the records.
+  // The offers fit in the capacity, go to connected peers that aren't sitting out, and are the ones
+  // in the records.
   claim result.sum(offer => offer.amount) <= capacity
   claim result.all_distinct(offer => offer.peer)
-  claim every offer in result { @is_connected(offer.peer) and @has_made(offer) }
+  claim every offer in result { @is_available(offer.peer) and @has_made(offer) }
   claim every peer, record in @records {
     record.offer == 0 or result.any(offer => offer.peer == peer)
   }
@@ -272,6 +285,10 @@ spec fn Slots.keeps_all_but(self, before: Slots<Id>, peer: Id) -> Bool {
     }
 }
 
+spec fn Slots.is_available(self, peer: Id) -> Bool {
+  @record(peer) is some(record) and record.is_available()
+}
+
 spec fn Slots.has_made(self, offer: Offer<Id>) -> Bool {
   @record(offer.peer) is some(record) and record.offer == offer.amount
 }
@@ -356,7 +373,7 @@ spec fn Slots.displaces_fairly(
   }
 }
 
-// Whether these partners fit in the budget and are topped up best first, and any other connected
+// Whether these partners fit in the budget and are topped up best first, and any other available
 // peer with a return, unless it's on trial, doesn't fit beside those that give back at least as
 // much per unit.
 spec fn Slots.is_best_choice(self, partners: [Offer<Id>], budget: Int, on_trial: Id?) -> Bool {
@@ -366,12 +383,12 @@ spec fn Slots.is_best_choice(self, partners: [Offer<Id>], budget: Int, on_trial:
     and @tops_up_in_order(partners, budget)
     and (every offer in partners {
       not offer.is_trial
-        and @is_connected(offer.peer)
+        and @is_available(offer.peer)
         and @is_fair_price(offer)
         and on_trial != offer.peer
     })
     and every peer, record in @records {
-      if record.is_connected and record.expected_return() > 0 and on_trial != peer {
+      if record.is_available() and record.expected_return() > 0 and on_trial != peer {
         partners.any(offer => offer.peer == peer)
           or record.asking_level() + @spent_on_rivals(record, partners) > budget
       }
@@ -461,12 +478,12 @@ spec fn Slots.owes(self, peer: Id, rounds: Int) -> Bool {
   }
 }
 
-// Whether this peer has waited longest of those that are connected and aren't among the partners.
+// Whether this peer has waited longest of those that are available and aren't among the partners.
 spec fn Slots.is_next_in_line(self, peer: Id, partners: [Offer<Id>]) -> Bool {
   @record(peer) is some(chosen)
     and not partners.any(offer => offer.peer == peer)
     and every other, record in @records {
-      not record.is_connected
+      not record.is_available()
         or record.rounds_waited <= chosen.rounds_waited
         or partners.any(offer => offer.peer == other)
     }

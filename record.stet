@@ -62,6 +62,8 @@ internal fn Record.suspend(edit self, rounds: Units) { @rounds_to_sit_out = roun
 
 // Whether the peer is connected, and has no round to sit out, now or to come.
 internal fn Record.is_available(self) -> Bool {
+  claim result == (@is_connected and not @is_suspended())
+
   @is_connected and not @is_sitting_out and @rounds_to_sit_out == 0
 }
 
@@ -91,7 +93,7 @@ internal fn Record.is_outbid_by(self, answer: Answer) -> Bool {
 // Learns from the round, clears its amounts, and uses up a round of any suspension. It makes no
 // difference whether the peer is still connected, or it could escape a bad round by leaving.
 internal fn Record.close_round(edit self, settings: Settings) {
-  claim @is_connected == old @is_connected and @offer == 0
+  claim @is_connected == old @is_connected and @offer == 0 and @has_used_up_a_round(old self)
   claim @rounds_waited == if old @offer > 0 { 0 } else { old @rounds_waited + 1 }
 
   // A peer is only expected to give something if it has, and its level doesn't rise for having done
@@ -180,6 +182,7 @@ internal spec fn Record.is_new(self, settings: Settings) -> Bool {
   @asking.is_new(settings)
     and @expected_return() == 0
     and @last_answer is none
+    and not @is_suspended()
     and @offer == @given == @received == 0
     and @rounds_waited == @trials_since_answer == @largest_unanswered == 0
 }
@@ -229,10 +232,19 @@ internal spec fn Record.has_learned(self, before: Record, settings: Settings) ->
     and is_level_right
     and is_answer_right
     and @is_connected == before.is_connected
+    and @has_used_up_a_round(before)
     and @given == @received == 0
     and @largest_unanswered
       == (if received > 0 { 0 } else { max(before.largest_unanswered, before.offer) })
     and @rounds_waited == if before.offer > 0 { 0 } else { before.rounds_waited + 1 }
+}
+
+internal spec fn Record.is_suspended(self) -> Bool { @is_sitting_out or @rounds_to_sit_out > 0 }
+
+// Whether the peer sits out a new round just if it had any to sit out, and now has one fewer.
+spec fn Record.has_used_up_a_round(self, before: Record) -> Bool {
+  @is_sitting_out == (before.rounds_to_sit_out > 0)
+    and @rounds_to_sit_out == max(before.rounds_to_sit_out - 1, 0)
 }
 
 // Whether the peer has given something that counts in the round that's under way.
@@ -271,6 +283,10 @@ internal spec fn Record.silent_rounds(self) -> Int { @asking.silent_rounds }
 
 internal spec fn Record.with_connection(self, is_connected: Bool) -> Record {
   Record { ..self, is_connected }
+}
+
+internal spec fn Record.with_suspension(self, rounds_to_sit_out: Units) -> Record {
+  Record { ..self, rounds_to_sit_out }
 }
 
 internal spec fn Record.adds_report(self, before: Record, given: Int, received: Int) -> Bool {

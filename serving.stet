@@ -244,7 +244,13 @@ fn Slots.serve_the_rest(
     same_history_same_rates(self, started, partners)
   }
 
-  prove @displaces_fairly(tried, partners, capacity)
+  prove @displaces_fairly(tried, partners, capacity) by {
+    prove every offer in partners {
+      @has_made(offer)
+        or (tried.amount > room and started.outbids(tried, started.records[offer.peer]))
+    }
+  }
+
   prove @leaves_out_fairly(tried, offers + more, capacity) by {
     same_history_same_rates(self, started, kept)
     prove every peer, record in @records {
@@ -341,7 +347,7 @@ spec fn Slots.has_waited_longest(self, peer: Id) -> Bool {
 // Whether these are all of the offers that the records hold.
 spec fn Slots.holds(self, offers: [Offer<Id>]) -> Bool {
   offers.all_distinct(offer => offer.peer)
-    and (every offer in offers { @is_connected(offer.peer) and @has_made(offer) })
+    and (every offer in offers { @is_available(offer.peer) and @has_made(offer) })
     and every peer, record in @records {
       record.offer == 0 or offers.any(offer => offer.peer == peer)
     }
