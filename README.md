@@ -42,9 +42,10 @@ demo/main.stet is a longer example, which prints how the offers to six peers set
 |-|-|
 | `Slots<Id>.new(settings)` | Starts with no peers. `Id` is any type that can be a Map's key. |
 | `join(peer)`, `leave(peer)` | Says that a peer has connected or gone. Its record is kept for good. |
+| `suspend(peer, rounds)` | Has the peer sit out that many rounds after this one. It fails if the peer never joined, or is owed more rounds of trial. See "Suspending a peer". |
 | `next_round(capacity)` | Ends the round, learns from it, and returns the next one's offers. Each has a `peer`, an `amount`, `is_trial` and a `top_up`, which the amount includes. Capacity may differ from round to round. |
 | `report(peer, given, received)` | Adds to this round's amounts. Report gifts from peers that have no offer too, since those can make them partners. It fails if the peer never joined, or a total overflows an Int. |
-| `record(peer)` | Returns the peer's `asking_level()`, `target()`, `expected_return()`, `rounds_waited` and `last_answer`, whose `price` is the last price and whose `worth` per unit of that is the last rate. |
+| `record(peer)` | Returns the peer's `asking_level()`, `target()`, `expected_return()`, `rounds_waited`, `rounds_to_sit_out` and `last_answer`, whose `price` is the last price and whose `worth` per unit of that is the last rate. |
 | `is_connected(peer)`, `trial` | Say who is here, and who is owed more rounds of trial. |
 
 Amounts are whole numbers, and passing a negative one panics. What you give and what you get may be
@@ -52,7 +53,29 @@ in different units. While you can't give anything, pass a capacity of 0, since a
 don't deliver still counts against a silent peer. Records are only in memory. They're never
 dropped, and can't be saved.
 
+### Suspending a peer
+
+To stop serving a peer for a while, say because it sent corrupt blocks or its disk is full, call
+`suspend(peer, rounds)`. It sits out that many rounds, and is then treated like any other.
+
+- In a round that it sits out, it gets no offer, and the others are served as if it were away. It
+  still counts as connected if it is, and `leave` and `join` don't shorten the suspension.
+- An offer that it has in the round under way stands, and that round's reports count as usual.
+- Every new round uses up one of its rounds, even if there's no capacity or the peer is away. A peer
+  that's away can be suspended. Its record's `rounds_to_sit_out` says how many are left, not
+  counting the one under way.
+- Its wait keeps growing, and its gifts still count. The call changes none of its estimates.
+- A second call replaces what's left, so 0 lifts a suspension. Any number up to the largest Int is
+  allowed, and a negative one panics.
+
+A call that fails changes nothing. It fails with `:unknown_peer` if the peer has never joined. **It
+fails with `:on_trial` if `rounds` isn't 0 and the peer is owed more rounds of trial,** since a
+trial lasts its full term unless its peer leaves. Either call again in the trial's last round, when
+`trial` is none, or end the trial by calling `leave`, then `suspend`, and then `join`.
+
 ## How it chooses
+
+Only *available* peers are served: those that are connected, and aren't sitting out the round.
 
 1. **Return.** A peer's return is the mean of its latest rounds with you. A round in which it wasn't
    offered its whole asking level can raise that, but never lowers it.
@@ -64,7 +87,7 @@ dropped, and can't be saved.
    nothing lately has its level doubled.
 3. **Partners.** Peers with a return are ranked by return per unit asked, and each that fits gets
    its asking level, and any top-up (see below). A share of capacity is held back for the trial.
-4. **Trial.** Of the other connected peers, the one that has waited longest gets a term. It's
+4. **Trial.** Of the other available peers, the one that has waited longest gets a term. It's
    offered its asking level, up to the saved share. In a *full turn* it may also use what the
    partners left. That's its 1st, 2nd, 4th, 8th… trial since it last answered, and the rest of a
    trial in which it answers. So may a *step up*, for its whole term. That's a trial whose first
@@ -150,26 +173,26 @@ for `Text` identities, and are about calls that return.
 
 **Offers**
 - A round's offers are whole units that add up to no more than its capacity, top-ups included. They
-  go to connected peers, one each at most. A partner is offered exactly its asking level plus its
+  go to available peers, one each at most. A partner is offered exactly its asking level plus its
   top-up, and no more than its target. Without `weigh_returns` there are no top-ups.
 - Of the partners that are chosen first, only the lowest ranked can be short of its target, and then
   it has all that was left for them. One that's chosen later is short only if no capacity is left.
 - No top-up takes an offer more than one raise above an offer that its peer has answered.
-- Partners are first chosen from the capacity less the saved share. A connected peer with a return,
+- Partners are first chosen from the capacity less the saved share. An available peer with a return,
   unless it's already on trial, is passed over only if it doesn't fit there beside the partners that
   give back at least as much per unit.
 - A partner gives way only to a peer in a full turn that needs more than the partners left, and has
   answered an offer at a better rate than the partner's. Even then it stays a partner if its asking
   level fits beside that need and the partners that give back at least as much per unit.
-- A connected peer with a return that's left out doesn't fit in what's left idle.
+- An available peer with a return that's left out doesn't fit in what's left idle.
 - A peer that has never given anything is only offered the one trial slot. So is one that has let
   `memory_rounds` offers of its whole asking level go by since it last gave.
 
 **Trials**
 - A peer on trial that doesn't leave gets an offer in each round that has any capacity, until it has
   had its full term.
-- A round with any capacity has a trial if any connected peer is left out. A new trial goes to a
-  peer that wasn't chosen as a partner, and no other such peer that's connected has waited longer. A
+- A round with any capacity has a trial if any available peer is left out. A new trial goes to a
+  peer that wasn't chosen as a partner, and no other such peer that's available has waited longer. A
   wait counts from the peer's last offer, or else from when it first joined.
 - A trial has no top-up, and gets at least its peer's asking level or the saved share, whichever is
   less.
@@ -177,6 +200,13 @@ for `Text` identities, and are about calls that return.
   free enough, it's offered exactly what it needs. Otherwise a trial is offered its peer's asking
   level, up to what the partners left in a full turn or a step up, and up to the saved share in any
   other.
+
+**Suspensions**
+- A peer that's suspended for some rounds gets no offer in that many new rounds, whatever their
+  capacity and however often it reconnects. After those it's available whenever it's connected. Only
+  suspending it again changes that, and a peer that has never been suspended never sits out.
+- `suspend` sets the peer's `rounds_to_sit_out`, and changes nothing else. It fails just when
+  "Suspending a peer" says, and then changes nothing.
 
 **Learning**
 - A stranger starts at `first_offer` with no return, and no asking level goes below `min_offer`.
@@ -207,14 +237,16 @@ for `Text` identities, and are about calls that return.
 
 ## What's checked at run time
 
-- A negative amount or capacity, or a setting that's out of range, panics.
+- A negative amount, capacity or number of rounds, or a setting that's out of range, panics.
 - The counts of a peer's rounds and trials would panic at 2^56.
 
 ## What's only tested
 
 - How ties are broken, the order of a round's offers, and which partners get what a trial doesn't
   need. A plain model in tests/, which shares no code with the package, has to give the same offers,
-  estimates, targets and waits after every call, for generated calls and settings.
+  estimates, targets, waits and rounds to sit out after every call, for generated calls and
+  settings.
+- That the others get exactly the offers that they would if a suspended peer were away.
 - That the search works. The proofs show that the estimates follow the rules, and not that they come
   near the truth. Against simulated peers, with and without a round's lag, the offers settle within
   about one cut of the true asking level, and at least 90% of the possible return comes in. Other
