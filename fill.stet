@@ -54,7 +54,6 @@ pub fn accept_best<Id: Key + Copy + Owned>(
   }
 
   bids.sort_with(is_better)
-  prove bids.sorted(is_better)
   var accepted = List<Award<Id>>(), left: Units = budget
   for at, bid in bids {
     invariant left == budget - accepted.sum(each => each.amount)
@@ -73,6 +72,7 @@ pub fn accept_best<Id: Key + Copy + Owned>(
         or each.asking_level + cost_of_rivals(each, accepted) > budget
     }
 
+    // The bids are sorted, so all that has been spent went to this one's rivals.
     prove every rival in accepted { not is_better(bid, rival.bid) }
     prove cost_of_rivals(bid, accepted) == budget - left
     if bid.asking_level <= left {

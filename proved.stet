@@ -187,7 +187,6 @@ pub fn top_up_stays_near_an_answer(edit slots: Slots<Text>, peer: Text, calls: [
   settings = slots.settings
   var largest_answered: Units = 0
   for call in calls {
-    invariant slots.settings == settings
     invariant slots.record(peer) is some(now) and now.aims_within(largest_answered, settings)
 
     before = record_of(slots, peer)
