@@ -167,23 +167,27 @@ and 0.2 to 0.5 s and 330 MB with a million.
 
 ## What's proved
 
-These hold for any settings and amounts, and "return" and "asking level" mean the package's
-estimates. With `weigh_returns`, a peer that gives a token has given nothing. The proofs are checked
-for `Text` identities, and are about calls that return.
+These hold for any settings and amounts. "Return", "asking level" and "last rate" mean the package's
+estimates, which can be far from what a peer really gives or wants. With `weigh_returns`, a peer
+that gives a token has given nothing. The *first partners* are those that are chosen before the
+trial, in step 3 of "How it chooses". The proofs are checked for `Text` identities, and are about
+calls that return.
 
 **Offers**
 - A round's offers are whole units that add up to no more than its capacity, top-ups included. They
   go to available peers, one each at most. A partner is offered exactly its asking level plus its
   top-up, and no more than its target. Without `weigh_returns` there are no top-ups.
-- Of the partners that are chosen first, only the lowest ranked can be short of its target, and then
-  it has all that was left for them. One that's chosen later is short only if no capacity is left.
-- No top-up takes an offer more than one raise above an offer that its peer has answered.
-- Partners are first chosen from the capacity less the saved share. An available peer with a return,
-  unless it's already on trial, is passed over only if it doesn't fit there beside the partners that
+- The first partners share the capacity less the saved share. An available peer that has a return,
+  and isn't already on trial, is passed over only if it doesn't fit there beside the partners that
   give back at least as much per unit.
-- A partner gives way only to a peer in a full turn that needs more than the partners left, and has
-  answered an offer at a better rate than the partner's. Even then it stays a partner if its asking
-  level fits beside that need and the partners that give back at least as much per unit.
+- Of the first partners, only the lowest ranked can be short of its target, and then it has all that
+  was left for them. A partner that's chosen later is short only if no capacity is left.
+- No top-up takes an offer more than one raise above an offer that its peer has answered.
+- A partner gives way only to a peer in a full turn that needs more than the first partners left,
+  and whose last rate is above the partner's return per unit. Earlier gifts can lift a last rate far
+  above what the peer gave for any offer.
+- A partner that gives way still gets an offer if its asking level fits beside the trial and the
+  partners that give back at least as much per unit.
 - An available peer with a return that's left out doesn't fit in what's left idle.
 - A peer that has never given anything is only offered the one trial slot. So is one that has let
   `memory_rounds` offers of its whole asking level go by since it last gave.
@@ -191,15 +195,15 @@ for `Text` identities, and are about calls that return.
 **Trials**
 - A peer on trial that doesn't leave gets an offer in each round that has any capacity, until it has
   had its full term.
-- A round with any capacity has a trial if any available peer is left out. A new trial goes to a
-  peer that wasn't chosen as a partner, and no other such peer that's available has waited longer. A
-  wait counts from the peer's last offer, or else from when it first joined.
+- A round with any capacity has a trial if any available peer is left out. A new trial goes to the
+  available peer that has waited longest, apart from the first partners. A wait counts from the
+  peer's last offer, or else from when it first joined.
 - A trial has no top-up, and gets at least its peer's asking level or the saved share, whichever is
   less.
-- In a full turn, if the partners left less than the peer needs and those below its last rate could
-  free enough, it's offered exactly what it needs. Otherwise a trial is offered its peer's asking
-  level, up to what the partners left in a full turn or a step up, and up to the saved share in any
-  other.
+- A trial is offered its peer's asking level, up to the saved share. In a full turn or a step up,
+  the limit is all that the first partners left.
+- The exception is a full turn in which they left less than the peer needs, and those below its last
+  rate could free enough. It's then offered exactly what it needs.
 
 **Suspensions**
 - A peer that's suspended for some rounds gets no offer in that many new rounds, whatever their
@@ -223,11 +227,11 @@ for `Text` identities, and are about calls that return.
   target above its asking level. A token never lowers that level, or sets a last price or last rate.
 - Without `weigh_returns`, while a partner gives something for each offer, it's never offered more
   than it has now. Unless it's at `min_offer`, it's offered less after at most `steady_rounds` or
-  `retest_rounds` of those, whichever is longer.
-- Top-ups aside, while a partner gives nothing, its offers as a partner never fall. They're larger
-  once it has been given more than half of its asking level in `stop_rounds` rounds of such offers,
-  unless they were the largest Int. By then the peer may be outbid or no longer fit. It then gets no
-  offer, or only a trial, which can be smaller.
+  `retest_rounds` answers, whichever is more.
+- Top-ups aside, while a partner gives nothing, its offers as a partner never fall. After
+  `stop_rounds` silent rounds they rise, unless they were the largest Int. A round counts only if
+  the peer was offered its whole asking level, and was given more than half of it. After the raise
+  the peer may be outbid or no longer fit, and then it gets nothing, or a trial that can be smaller.
 
 **Records**
 - No record is ever removed. Leaving and joining change nothing in it but whether the peer is
