@@ -4,9 +4,9 @@
 
 I called the package from a separate project, and tried:
 - README's example, negative amounts and settings that are out of range.
-- About 2,000 made-up swarms whose best return is known, with outages, dips in capacity, gifts,
-  reconnections and suspensions, with and without a round's lag and `weigh_returns`. Where each
-  good peer asked no more than the saved share and none trickled, at least 88% of it came in.
+- Over 2,000 made-up swarms, with outages, dips in capacity, gifts, reconnections and suspensions,
+  with and without a round's lag and `weigh_returns`. Each good peer asked no more than the saved
+  share. Unless one trickled, they brought at least 88% of what ranking by the true prices would.
 - 1,500 random runs with amounts, settings and suspensions up to the largest Int. Nothing panicked,
   passed the capacity or went to a peer that was sitting out, and no refused `suspend` changed a
   record.
@@ -29,7 +29,7 @@ run. A free rider never gives.
    every fifth round gets 246 a round with the setting on or off. A free rider gets 50.
 3. **Peers that react late need more than a high `stop_rounds`,** which is README's only advice
    without `weigh_returns`. Ann gives 1,000 for 10 or more, beside four free riders, at capacity
-   100 or 1,000. If she's a round late, she brings 931 a round with the defaults, but:
+   1,000. If she's a round late, she brings 931 a round with the defaults, but:
    - 286 with `steady_rounds` 1. Three rounds late, with `stop_rounds` 4, she brings 456, and 860
      once `steady_rounds` is 4 too.
    - 200 with `trial_rounds` 1, at capacity 100, if she was silent in rounds 100 to 159. Her asking
@@ -48,7 +48,7 @@ run. A free rider never gives.
 7. **Tokens can lose a peer for good.** At capacity 100, a peer asks 75, and goes from giving 1,000
    to 50. It brings 0 a round with `weigh_returns`, and 48 without.
 8. **A late peer that stops just after a cut isn't won back.** With gap 6's poor peers, and Ann
-   asking 70, two silent rounds lost her at 4 of 90 starting points.
+   an earlier partner that asks 70, two silent rounds lost her at 4 of 90 starting points.
 9. **A peer that asks for more than the capacity less the share is served only in its own trials.**
    Ann gives 1,000 for 90 of 100, with `first_offer` 90. Beside nine free riders she brings 95 a
    round, while 70% of the capacity is idle.
