@@ -54,3 +54,64 @@ run. A free rider never gives.
    round, while 70% of the capacity is idle.
 10. **An offer that can't be delivered counts against its peer.** A partner whose connection dropped
     before each of eight deliveries went from a return of 40 to 0, and back to trials.
+
+## 2027-01-09, at b005e13: one bug
+
+I looked where the review above didn't. From separate projects, I tried:
+- Adding the package as README says, and then running, testing, proving, building and releasing.
+- Eight types of `Id`, including byte arrays, records and optionals. All gave the same offers.
+  200,000 Ids that differ only in their high bits, or in a few of 2,000 bytes, caused no stall.
+- A million strangers passing through, 250 at a time. A round took 18 ms by the end.
+- Changing a record, a setting or the trial from outside. The compiler refuses each.
+- Peers that are noisy, lose returns, pay in batches, decline offers or run this package themselves.
+  Amounts that vary by up to 30% lowered the return by under 3%, with `weigh_returns` on or off.
+
+### Bug: a program that uses the package can't be released
+
+**Input.** Run `stet new app tool`, and in that folder `stet add PATH_TO_THIS_FOLDER
+peers/reciprocal`. Replace src/main.stet with README's example, delete src/main.tests, and run
+`stet release`.
+
+**Right answer.** It writes out/main, which prints "ann gets 6" and "bo gets 10 on trial". SPEC.md
+asks for "a package that other programs import", and `stet release` is how such a program ships.
+
+**What happened.** It exits with 1, and prints "FAILED: 14 errors. Nothing was built." The errors
+are in giving_way.stet, reciprocal.stet and serving.stet, and the first is:
+
+```
+deps/peers.reciprocal/giving_way.stet:40:12: error: unproved: This index may be out of range, and
+`must only panic explicitly` covers it. This is in package `peers/reciprocal`. Its author needs to
+fix it. Also at 52:25, 87:5.
+```
+
+- It's the same with `Text`, `Int` or `[u8; 32]` as the `Id`, and after `stet prove deps`. A program
+  that only calls `new`, `join` and `is_connected` is released.
+- Nothing warns of it earlier. The caller's `stet run`, `test`, `prove` and `build` pass, and so
+  does `stet release` here, of the package or of demo/main.stet. **So check a fix from a separate
+  project.**
+- The example is released with the package as it was at 9d8e723, and fails at 044595d.
+- Meanwhile, a user can copy the source files into their own src/, and import them by path.
+
+### More gaps for the owner to decide
+
+These follow the written rules, and are measured like those above. Capacity is 100 unless given.
+
+11. **A partner that declines a low offer is lost for good at its first refused cut.** Ann, alone,
+    gives 1,000 for 10 or more, and won't take less, so the caller truthfully reports `given: 0`.
+    She's offered 10 in rounds 1 to 3, and then 9 for all of 4,000 rounds, in which she never gives
+    again. A round in which half or less was given never undoes a cut, which only NOTES.md implies.
+    Reporting the offer as `given` brings 952 a round, so that's what such a caller has to do.
+12. **A peer that pays in batches, or loses returns, is raised until it no longer fits.** Ann gives
+    1,000 for 10 or more, beside four free riders. If she pays what she owes every third round, her
+    asking level ends at 101, and she brings 199 a round. If she pays at once but 40% is lost, she
+    brings about 170 of a possible 600. With `stop_rounds` 3, those become 976 and about 560.
+    README's advice on `stop_rounds` mentions only peers that react late.
+13. **Peers that all run this package with the defaults cut each other to `min_offer`.** Five with a
+    capacity of 1,000 each end up getting 4 a round. With `weigh_returns` they get 300 to 760.
+    README warns of peers that give back what they get, but not that this is such a case.
+14. **The saved share stays idle when there's nobody to try,** though a top-up could use it. With
+    `weigh_returns` and capacity 1,000, a lone peer that matches any offer never gets more than 800.
+15. **NOTES.md's rule 8 promises more than the last rate gives.** `first_offer` and `min_offer` are
+    40, and capacity is 50. Ann gives 400 for 40. Eve makes a gift of 1,000 in round 10, answers 40
+    with 1 in round 11, and never gives again. Ann gives way to her trials, from round 14 on, and
+    isn't served in about 30 of 4,000 rounds. README.md already says that gifts can do this.
