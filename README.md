@@ -250,6 +250,9 @@ calls that return.
   need. A plain model in tests/, which shares no code with the package, has to give the same offers,
   estimates, targets, waits and rounds to sit out after every call, for generated calls and
   settings.
+- That a program that uses the package can be released. test/release.sh does that from a separate
+  project, for the example above and for nine types of identity. `stet add` reports guards that
+  could panic, since your project doesn't repeat the proofs here that rule them out.
 - That the others get exactly the offers that they would if a suspended peer were away.
 - That the search works. The proofs show that the estimates follow the rules, and not that they come
   near the truth. Against simulated peers, with and without a round's lag, the offers settle within

@@ -1,5 +1,10 @@
 // Laws about several calls. This file has no "pub module" line, so users can't import it.
 
+// Amounts come from untrusted peers, so the package has to prove that none can cause a panic. This
+// line covers every module that's imported from here. It mustn't be in one that users import, or
+// their own releases would have to prove the same guards, and fail on those that need claims.
+must only panic explicitly
+
 import ./reciprocal { Offer, Record, Settings, Slots, Units }
 import ./record { unanswered_offer_counts }
 

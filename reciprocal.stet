@@ -8,9 +8,6 @@ pub module
 
 part serving, giving_way, proofs/rounds
 
-// Amounts come from untrusted peers, so a release has to prove that none can cause a panic.
-must only panic explicitly
-
 import ./fill { Award, Bid, accept_best, cost_of_rivals }
 import ./record as records
 import ./settings as options { percent_of }
