@@ -14,7 +14,7 @@ pub type Asking {
   pub readonly target: Positive,
   previous_review: Review? = none,
   // The level to go back to if the peer refuses the latest cut.
-  level_before_cut: Positive? = none,
+  pub readonly level_before_cut: Positive? = none,
   pub readonly rounds_until_cut: Positive,
   pub readonly silent_rounds: Units = 0,
 }

@@ -131,6 +131,60 @@ pub fn stopped_partner_is_offered_more(edit slots: Slots<Text>, peer: Text, call
   true
 }
 
+// No cut is left standing that a peer won't answer. If this new round brings one, it's undone once
+// stop_rounds offers of the whole asking level have gone unanswered, however little was given.
+// Returns true if that held until the calls ran out or the peer gave something.
+pub fn refused_cut_is_undone(
+  edit slots: Slots<Text>,
+  peer: Text,
+  capacity: Units,
+  calls: [Call],
+) -> Bool {
+  require slots.record(peer) is not none
+
+  claim result
+
+  settings = slots.settings
+  uncut = record_of(slots, peer).asking_level()
+  _ = offer_from(edit slots, :next_round(capacity), peer)
+  if record_of(slots, peer).asking_level() >= uncut { return true }
+
+  var unanswered = 0
+  for call in calls {
+    invariant slots.settings == settings
+    invariant slots.record(peer) is some(now)
+      and now.level_before_cut() == uncut
+      and now.silent_rounds() == unanswered
+
+    before = record_of(slots, peer)
+    if before.counted_return(settings) > 0 { break }
+    _ = offer_from(edit slots, call, peer)
+    if call is :next_round(_) and before.offer >= before.asking_level() { unanswered += 1 }
+    if unanswered == settings.stop_rounds { return record_of(slots, peer).asking_level() == uncut }
+  }
+
+  true
+}
+
+// Offers that aren't delivered can undo a cut, but never raise an asking level otherwise. This
+// makes the calls until the peer has been given more than half of its level in a round.
+pub fn deliver_too_little(edit slots: Slots<Text>, peer: Text, calls: [Call]) {
+  require slots.record(peer) is not none
+
+  claim (old slots).record(peer) is some(first)
+    and slots.record(peer) is some(last)
+    and last.asking_level() <= first.uncut_level()
+
+  spec highest = slots.record(peer)?.uncut_level() else 0
+  for call in calls {
+    invariant slots.record(peer) is some(now) and now.uncut_level() <= highest
+
+    before = record_of(slots, peer)
+    if before.given > before.asking_level() / 2 { break }
+    _ = offer_from(edit slots, call, peer)
+  }
+}
+
 // A peer that has no return, or has let memory_rounds offers of its whole asking level go
 // unanswered, gets only trials. Returns true if that held until the calls ran out or the peer gave
 // something.

@@ -279,6 +279,11 @@ internal spec fn Record.has_full_turn(self) -> Bool {
 
 internal spec fn Record.rounds_until_cut(self) -> Int { @asking.rounds_until_cut }
 
+internal spec fn Record.level_before_cut(self) -> Int? { @asking.level_before_cut }
+
+// The asking level as it would be if the latest cut were undone, should that be possible.
+internal spec fn Record.uncut_level(self) -> Int { @level_before_cut() else @asking_level() }
+
 internal spec fn Record.silent_rounds(self) -> Int { @asking.silent_rounds }
 
 internal spec fn Record.with_connection(self, is_connected: Bool) -> Record {

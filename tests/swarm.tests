@@ -11,6 +11,8 @@ data Peer {
   is_matching: Bool = false,
   // What it gives when it gets something, but less than it asks.
   trickle: Units = 0,
+  // How much it takes of an offer that's less than it asks.
+  low_offer_percent: Int = 100,
   last_given: Int = 0,
   total_given: Int = 0,
 }
@@ -50,7 +52,8 @@ fn Swarm.run(edit self, rounds: Int, capacity: Units) -> Int {
   for _ in 0..rounds {
     offers = Map.of(@slots.next_round(capacity), offer => (offer.peer, Int(offer.amount)))
     for id, edit peer in @peers {
-      given = offers.get(id) else 0
+      offer = offers.get(id) else 0
+      given = if offer < peer.asks { offer * peer.low_offer_percent / 100 } else { offer }
       seen = if @is_lagging { peer.last_given } else { given }
       is_lost = seen >= peer.asks and @rng.below(100) < @loss_percent
       received = if is_lost { 0 } else { peer.reply_to(seen) }
@@ -70,6 +73,22 @@ test "a lone peer's asking level is learned to within one cut" {
   _ = swarm.run(300, capacity: 1000)
   expect swarm.run(1000, capacity: 1000) >= 50 * 1000 * 90 / 100
   expect swarm.peers[0].total_given <= asks * 1000 * 112 / 100
+}
+
+// This shares no rule with the package. It draws the prices and what's taken of a low offer, and
+// only asks that the returns keep coming, at about the true prices.
+test "no partner is lost by turning down all or part of a low offer" (seed: u32) {
+  var rng = random.new(seed)
+  peers = List.filled_by(1 + rng.below(4), _ => {
+    low_offer_percent = if rng.below(2) == 0 { 0 } else { rng.below(100) }
+    Peer { asks: 10 + rng.below(91), gives: 1000, low_offer_percent }
+  })
+
+  settings = Settings { first_offer: 100 + rng.below(50), weigh_returns: each(false, true) }
+  var swarm = Swarm.new(peers, is_lagging: rng.below(2) == 0, settings)
+  _ = swarm.run(150, capacity: 1000)
+  expect swarm.run(200, capacity: 1000) >= peers.size * 1000 * 200 * 90 / 100
+  for peer in swarm.peers { expect peer.total_given <= peer.asks * 200 * 112 / 100 }
 }
 
 test "the best partners are found in a crowd of free riders and poor deals" {
