@@ -28,6 +28,7 @@
 12. A peer gets no offer in a round that it sits out.
 13. Reconnecting never shortens a suspension.
 14. If nobody is ever suspended, suspensions make no difference to any answer.
+15. Offers that aren't delivered can undo a cut, but never raise an asking level otherwise.
 
 ## Other rules that a user would notice
 - Every connected peer that isn't a partner or sitting out is eligible for a trial, even one that
@@ -63,9 +64,8 @@
 - A trial's offer shrinks when capacity does, even below `min_offer`.
 - A peer that asks for more than the capacity less the saved share can be served only by a trial, or
   from what a trial leaves.
-- A silent round leads toward a raise only if the peer was offered its whole asking level, and was
-  given more than half of that level. It lowers the peer's return if it was offered that level,
-  however little it was given.
+- A silent round lowers the peer's return if it was offered its whole asking level, however little
+  it was given.
 - A gift from a peer that has no offer ends its run of silent rounds, but doesn't count toward a
   cut.
 - A silent round that's short of a stop doesn't restart the count of returns toward a cut.
@@ -75,7 +75,7 @@
   a partner after all, perhaps with a smaller top-up. It's then listed after the trial.
 - A last price can be below `min_offer`, if the peer answered a trial that small.
 - A peer that reciprocates a trial offer below its asking level has its level lowered to that offer
-  at once, or to `min_offer`.
+  at once, or to `min_offer`. That's a cut, and can be undone like any other.
 - A peer with an offer and no report counts as having given nothing, even if it has left.
 - What's given to a peer that has no offer teaches nothing about its asking level.
 - Once a peer's return has fallen to zero, its next return starts a new average.

@@ -84,7 +84,9 @@ Only *available* peers are served: those that are connected, and aren't sitting 
    more, per unit of that offer.
 2. **Asking level.** A steady peer's offer is cut. If the peer then stops, the cut is undone and
    isn't tried again for a while. Otherwise a peer that stops gets a raise, and one that has given
-   nothing lately has its level doubled.
+   nothing lately has its level doubled. A silent round *counts* toward a stop if the peer was
+   offered its whole asking level, and was given more than half of it. While its latest cut can be
+   undone, the offer is enough, however little was given.
 3. **Partners.** Peers with a return are ranked by return per unit asked, and each that fits gets
    its asking level, and any top-up (see below). A share of capacity is held back for the trial.
 4. **Trial.** Of the other available peers, the one that has waited longest gets a term. It's
@@ -130,6 +132,9 @@ those, and has limits of its own. With it on:
 - While partners fill the capacity, a peer that asks for more than the saved share isn't found if it
   has never answered an offer, and isn't won back if it now asks for more than its last price. **Set
   `trial_percent` so that the share covers the most that a good peer asks.**
+- A peer that turns down an offer as too low can have a cut undone, but **is only raised if you
+  report that offer as given.** If you report 0 for a stranger that won't take `first_offer`, it's
+  never offered more.
 - A peer that reacts a round late seems to answer a cut that it then refuses. If it stops just then,
   its last price is less than it asks.
 - Without `weigh_returns`, any return at all counts, so a peer that gives a trickle can collect the
@@ -229,9 +234,13 @@ calls that return.
   than it has now. Unless it's at `min_offer`, it's offered less after at most `steady_rounds` or
   `retest_rounds` answers, whichever is more.
 - Top-ups aside, while a partner gives nothing, its offers as a partner never fall. After
-  `stop_rounds` silent rounds they rise, unless they were the largest Int. A round counts only if
-  the peer was offered its whole asking level, and was given more than half of it. After the raise
-  the peer may be outbid or no longer fit, and then it gets nothing, or a trial that can be smaller.
+  `stop_rounds` silent rounds in which it was offered its whole asking level, and given more than
+  half of it, they rise, unless they were the largest Int. After the raise the peer may be outbid or
+  no longer fit, and then it gets nothing, or a trial that can be smaller.
+- If a peer gives nothing after a cut, the cut is undone once it has had `stop_rounds` offers of its
+  whole asking level, however little it was given.
+- While a peer is given no more than half of its asking level in each round, that level never passes
+  where it started, or where it was before a cut that could still be undone.
 
 **Records**
 - No record is ever removed. Leaving and joining change nothing in it but whether the peer is

@@ -71,7 +71,7 @@ fn Asking.start_over(edit self, level: Positive, rounds_until_cut: Positive) {
   self = Asking { level, target: level, rounds_until_cut }
 }
 
-// Learns from a round in which the peer was paid its level and gave nothing.
+// Learns from a silent round that counts toward a stop.
 pub fn Asking.note_silence(edit self, raise_percent: Percent, settings: Settings) {
   // A peer that has stopped gets a higher level, and until then its level stays the same.
   claim if old @silent_rounds + 1 >= settings.stop_rounds {
@@ -138,7 +138,7 @@ spec fn Asking.follows_cut(self, before: Asking, wanted: Int, settings: Settings
     }
 }
 
-// Whether this is exactly what a round that was paid for and silent should lead to.
+// Whether this is exactly what a silent round that counts toward a stop should lead to.
 pub spec fn Asking.follows_silence(
   self,
   before: Asking,

@@ -124,7 +124,7 @@ internal fn Record.close_round(edit self, settings: Settings) {
       @trials_since_answer = 0
       @last_answer = Answer { price: @offer, worth: max(received, @returns.expected) }
     }
-  } else if @was_paid() {
+  } else if @counts_toward_stop() {
     // A peer that's giving nothing could be asking for any amount, so its level is doubled.
     raise_percent = if @returns.expected == 0 { 100 } else { settings.raise_percent }
     @asking.note_silence(raise_percent, settings)
@@ -171,9 +171,13 @@ fn Record.without_top_up(self, received: Units) -> Units {
   Int((i128(received) * @asking.level + @offer - 1) / @offer)
 }
 
-// Whether the peer was offered its asking level, and got most of it. If not, a higher level
-// wouldn't have helped. Real transfers seldom come to the exact offer, so that isn't required.
-fn Record.was_paid(self) -> Bool { @offer >= @asking.level and @given > @asking.level / 2 }
+// Whether silence in this round suggests that the asking level is too low. The peer must have been
+// offered that level, and have got most of it, or a higher one wouldn't have helped. Real transfers
+// seldom come to the exact offer, so that isn't required. Just after a cut it needn't have got any,
+// since it may have turned the offer down, and a stop would then only undo the cut.
+fn Record.counts_toward_stop(self) -> Bool {
+  @offer >= @asking.level and (@given > @asking.level / 2 or @asking.level_before_cut is not none)
+}
 
 // These definitions are for claims, and are never compiled.
 
@@ -212,7 +216,9 @@ internal spec fn Record.has_learned(self, before: Record, settings: Settings) ->
 
   is_level_right = if received > 0 {
     @asking.follows_return(before.asking, before.offer, received, settings)
-  } else if before.offer < before.asking_level() or 2 * before.given <= before.asking_level() {
+  } else if before.offer < before.asking_level() {
+    @asking == before.asking
+  } else if before.level_before_cut() is none and 2 * before.given <= before.asking_level() {
     @asking == before.asking
   } else if @expected_return() > 0 {
     @asking.follows_silence(before.asking, settings.raise_percent, settings)

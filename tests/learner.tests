@@ -69,7 +69,7 @@ pub fn Learner.learn(edit self, round: Round) {
   if round.received > 0 {
     @silences_in_a_row = 0
     if round.offer > 0 { @count_return(round) }
-  } else if is_whole and i128(round.given) * 2 > @level {
+  } else if is_whole and (@last_move is :cut(_) or i128(round.given) * 2 > @level) {
     @count_silence()
   }
 }
