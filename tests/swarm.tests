@@ -289,6 +289,14 @@ test "peers that match what they get are only worth having if returns are weighe
   expect settled_return(peers, is_lagging: false, Settings { first_offer: 20 }) == 4 * 600
 }
 
+test "a lone peer that matches any offer gets nearly all of the capacity" {
+  settings = Settings { first_offer: 10, weigh_returns: true }
+  peers: List<Peer> = [Peer { asks: 1, gives: Int.max_value(), is_matching: true }]
+  var swarm = Swarm.new(peers, is_lagging: false, settings)
+  _ = swarm.run(1500, capacity: 1000)
+  expect swarm.run(1500, capacity: 1000) >= 950 * 1500
+}
+
 test "a trickle doesn't hide what a peer asks, if returns are weighed" {
   peers: List<Peer> = [Peer { asks: 100, gives: 500, trickle: 1 }]
   weighing = Settings { first_offer: 150, weigh_returns: true }

@@ -131,6 +131,24 @@ test "a top-up comes before poorer partners, and never out of the saved share" {
   ]
 }
 
+test "a top-up may use the saved share when there's nobody to try" {
+  var slots = with_ann(Settings { ..quick, first_offer: 70 })
+  expect run(edit slots, 7, 100, offer => offer.amount).join(" ")
+    == "ann=70? ann=63 ann=70(7) ann=84(21) ann=100(37) ann=100(37) ann=90(27)"
+}
+
+test "a top-up is only kept short in the rounds that have a trial" {
+  var slots = with_ann(Settings { ..quick, first_offer: 70 }), rounds = List<Text>()
+  for round in 1..=7 {
+    if round == 4 { slots.join("bo") }
+    if round == 5 { slots.suspend("bo", 1) }
+    if round == 7 { slots.leave("bo") }
+    rounds += run(edit slots, 1, 100, offer => if offer.peer == "ann" { offer.amount } else { 0 })
+  }
+
+  expect rounds[3..] == ["ann=80(17) bo=20?", "ann=96(33)", "ann=80(17) bo=20?", "ann=96(33)"]
+}
+
 test "a peer at min_offer is tried with a raise, and comes back down if it doesn't follow" {
   var slots = with_ann(Settings { ..quick, min_offer: 100 })
   for offer in ["100?", "120(20)", "108(8)", "100", "120(20)", "108(8)", "100"] {
