@@ -196,6 +196,11 @@ pub fn Slots.next_round(edit self, capacity: Units) -> List<Offer<Id>> {
     if offer.is_trial { @leaves_out_fairly(offer, result, capacity) }
   }
 
+  // In a round with no trial, no capacity is idle while a partner is short of its target.
+  claim result.any(offer => offer.is_trial)
+    or result.sum(offer => offer.amount) == capacity
+    or every offer in result { @meets_target(offer) }
+
   // A trial gets each round that it's owed.
   claim if capacity == 0 { @trial == old @trial }
   claim if capacity > 0 and old @trial is some(trial) {
