@@ -29,6 +29,7 @@
 13. Reconnecting never shortens a suspension.
 14. If nobody is ever suspended, suspensions make no difference to any answer.
 15. Offers that aren't delivered can undo a cut, but never raise an asking level otherwise.
+16. In a round with no trial, no capacity is idle while a partner is short of its target.
 
 ## Other rules that a user would notice
 - Every connected peer that isn't a partner or sitting out is eligible for a trial, even one that
@@ -45,8 +46,7 @@
 - With `weigh_returns`, a review takes the place of each cut of a steady peer, even one on trial,
   and sets its target. A stop, or an answer to a trial offer below its asking level, sets the target
   to the new level and forgets the previous review.
-- A partner is offered its target, or all that's left for partners. A top-up that was cut short
-  isn't made up from what the trial leaves.
+- In a round that has a trial, a top-up that was cut short isn't made up from what the trial leaves.
 - A top-up doesn't give way to a stranger's trial, and isn't spare capacity in a full turn.
 - A token for an offer below the asking level never lowers a return, even if that offer was at least
   the last price.

@@ -115,7 +115,8 @@ those, and has limits of its own. With it on:
 - **Targets.** Each peer has a *target*, which is never below its asking level. Partners are still
   ranked, and must fit, by asking level. Each in turn is offered its target, or all that's left for
   partners. The part above the asking level is a *top-up*. A trial never has one, and a partner that
-  gives way frees its whole offer.
+  gives way frees its whole offer. In a round that has no trial, a partner that's short of its
+  target is offered its target, or its offer plus all the capacity that's left if that's less.
 - **Topped-up rounds.** The return learns what the peer gave, times its asking level, divided by the
   offer. The last price and last rate use the real offer and amount.
 - **Reviews.** A steady peer gets a *review* in place of each cut. It *follows* if the larger of
@@ -142,7 +143,7 @@ those, and has limits of its own. With it on:
 
 With `weigh_returns`:
 - A top-up is served before any partner that's ranked lower, however little the extra brings. A peer
-  that keeps following can take all but the saved share, so the first limit above applies more
+  that keeps following can leave a trial only the saved share, so the first limit above applies more
   often.
 - A trickle is only a token beside a better return. A peer that gives 1 for less than 100, and 500
   for more, isn't found unless it's offered 100, so keep `first_offer` high enough.
@@ -187,6 +188,9 @@ calls that return.
   give back at least as much per unit.
 - Of the first partners, only the lowest ranked can be short of its target, and then it has all that
   was left for them. A partner that's chosen later is short only if no capacity is left.
+- In a round with no trial, the offers go to the first partners, in the same order. One that's short
+  is then topped up from the saved share, so no capacity is idle while a partner is short of its
+  target.
 - No top-up takes an offer more than one raise above an offer that its peer has answered.
 - A partner gives way only to a peer in a full turn that needs more than the first partners left,
   and whose last rate is above the partner's return per unit. Earlier gifts can lift a last rate far

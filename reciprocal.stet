@@ -265,10 +265,15 @@ pub fn Slots.next_round(edit self, capacity: Units) -> List<Offer<Id>> {
   prove if newcomer is some(peer) { @is_next_in_line(peer, partners) }
   proof same_history_same_rates(self, ranked, partners)
   proof same_history_same_choice(self, ranked, partners, capacity - saved, old @trial?.peer)
-  proof top_ups_need_weighing(self, offers)
 
-  // If there's nobody to try, every available peer is a partner.
-  trial = copy @trial else return offers
+  // If there's nobody to try, every available peer is a partner, and nothing has to be saved.
+  trial = copy @trial else {
+    @finish_top_up(edit offers, capacity)
+    proof same_history_same_choice(self, started, partners, capacity - saved, old @trial?.peer)
+    proof top_ups_need_weighing(self, offers)
+    return offers
+  }
+
   @serve_the_rest(trial, edit offers, saved, capacity)
   prove @counts_trial(newcomer, closed)
   proof same_history_same_choice(self, started, partners, capacity - saved, old @trial?.peer)
@@ -336,7 +341,7 @@ spec fn Slots.follows_choice(
   room = capacity - partners.sum(offer => offer.amount)
   @is_best_choice(partners, capacity - @share_of(capacity), on_trial)
     and @tops_up_the_rest(partners, offers, capacity)
-    and (offers == partners or offers.any(offer => offer.is_trial))
+    and (offers.any(offer => offer.is_trial) or @tops_up_from(room, partners, offers))
     and every offer in offers {
       if offer.is_trial {
         @is_trial_price(offer, partners, capacity)
@@ -347,6 +352,16 @@ spec fn Slots.follows_choice(
           }
       }
     }
+}
+
+// Whether the offers go to just these partners, in the same order, and each is its peer's target,
+// or the first offer plus all of the room if that's less.
+spec fn Slots.tops_up_from(self, room: Int, partners: [Offer<Id>], offers: [Offer<Id>]) -> Bool {
+  offers.size == partners.size and every at, offer in offers {
+    offer.peer == partners[at].peer
+      and @record(offer.peer) is some(record)
+      and offer.amount == min(record.target(), partners[at].amount + room)
+  }
 }
 
 // Whether each partner that wasn't chosen first has its target, unless no capacity is left.

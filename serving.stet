@@ -164,6 +164,30 @@ fn Slots.longest_waiting(self) -> Id? {
   longest
 }
 
+// Completes the offers of a round that has no trial. Only the last partner can be short of its
+// target, and it may have all the capacity that's left.
+fn Slots.finish_top_up(edit self, edit offers: List<Offer<Id>>, capacity: Units) {
+  proved require @holds(offers) and offers.sum(offer => offer.amount) <= capacity
+  proved require every at, offer in offers {
+    not offer.is_trial and @is_fair_price(offer) and (at == offers.size - 1 or @meets_target(offer))
+  }
+
+  claim @settings == old @settings and @trial == old @trial
+  claim @is_trial_a_step_up == old @is_trial_a_step_up
+  claim @has_same_history(old self) and @counts_trial(none, old self)
+  claim @holds(offers) and offers.sum(offer => offer.amount) <= capacity
+  claim every offer in offers { not offer.is_trial and @is_fair_price(offer) }
+  claim @tops_up_from(capacity - (old offers).sum(offer => offer.amount), old offers, offers)
+  claim offers.sum(offer => offer.amount) == capacity
+    or every offer in offers { @meets_target(offer) }
+
+  left = capacity - offers.sum(offer => offer.amount)
+  last = offers.pop() else return
+  edit record = @records[last.peer]
+  record.offer = min(record.target(), last.amount + left)
+  offers.push(Offer { ..last, amount: record.offer, top_up: record.offer - record.asking_level() })
+}
+
 // Completes a round's offers, which start as those of the partners that were chosen first.
 fn Slots.serve_the_rest(
   edit self,

@@ -69,6 +69,7 @@ fn Model.next_round(edit self, capacity: Int) -> List<Offer<Name>> {
   @add_partners(edit offers, capacity - saved)
   @add_trial(edit offers, saved, capacity)
   @add_partners(edit offers, capacity)
+  if not offers.any(offer => offer.is_trial) { @top_up(edit offers, capacity) }
   for offer in offers {
     @peers[offer.peer].this_round.offer = offer.amount
     @peers[offer.peer].waiting_since = @round + 1
@@ -88,6 +89,16 @@ fn Model.add_partners(self, edit offers: List<Offer<Name>>, limit: Int) {
     best = fitting.first_where(name => not fitting.any(other => @beats(other, name))) else return
     amount = min(@peers[best].learner.target, left)
     offers.push(Offer { peer: best, amount, is_trial: false, top_up: amount - @level_of(best) })
+  }
+}
+
+// Each partner gets its target, or its offer plus all the capacity that's left if that's less.
+fn Model.top_up(self, edit offers: List<Offer<Name>>, capacity: Int) {
+  var left = capacity - offers.sum(offer => offer.amount)
+  for edit offer in offers {
+    extra = min(@peers[offer.peer].learner.target - offer.amount, left)
+    offer = Offer { ..offer, amount: offer.amount + extra, top_up: offer.top_up + extra }
+    left -= extra
   }
 }
 

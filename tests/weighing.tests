@@ -105,7 +105,7 @@ test "a stop takes the top-up away, and the search starts over" {
   expect run_matching(edit slots, 3) == "ann=108 ann=97 ann=108(11)"
 }
 
-test "a top-up comes before poorer partners, and never out of the saved share" {
+test "a top-up comes before poorer partners, and never out of a trial's share" {
   var slots = with_ann(quick), rounds = List<Text>()
   for round in 1..=8 {
     if round == 2 { slots.join("bo") }
