@@ -136,6 +136,11 @@ those, and has limits of its own. With it on:
 - A peer that turns down an offer as too low can have a cut undone, but **is only raised if you
   report that offer as given.** If you report 0 for a stranger that won't take `first_offer`, it's
   never offered more.
+- A peer that pays in batches, or loses returns, looks just like one that wants more, and is raised
+  until it no longer fits. **Keep `stop_rounds` above a good peer's longest usual run of silent
+  rounds.** Beside four free riders, one that earns you 1,000 a round and pays every third round
+  brings about 200 with the defaults, and 976 with `stop_rounds` 3. Don't go much higher than you
+  need, since each refused cut costs that many rounds of return.
 - A peer that reacts a round late seems to answer a cut that it then refuses. If it stops just then,
   its last price is less than it asks.
 - Without `weigh_returns`, any return at all counts, so a peer that gives a trickle can collect the
@@ -163,7 +168,7 @@ With `weigh_returns`:
 | `trial_percent` | 20 | The share of capacity that's saved for the trial, rounded up. |
 | `trial_rounds` | 3 | The length of a trial. |
 | `steady_rounds`, `lower_percent` | 3, 10 | How many rounds of return lead to a cut, and its size. |
-| `stop_rounds`, `raise_percent` | 2, 20 | How many silent rounds in a row lead to a raise, and its size. Keep `stop_rounds` above the number of rounds that peers take to react. |
+| `stop_rounds`, `raise_percent` | 2, 20 | How many silent rounds in a row lead to a raise, and its size. Keep `stop_rounds` above the number of rounds that peers take to react, and above a good peer's longest usual run of silent rounds. |
 | `retest_rounds` | 40 | How many rounds of return come between a refused cut and the next. |
 | `memory_rounds` | 8 | How many rounds a return is averaged over. A partner that's silent for this many whole offers is dropped. |
 | `weigh_returns` | false | Whether tokens count as nothing, and peers that give more for more are topped up. |
@@ -270,10 +275,12 @@ calls that return.
 - That the search works. The proofs show that the estimates follow the rules, and not that they come
   near the truth. Against simulated peers, with and without a round's lag, the offers settle within
   about one cut of the true asking level, and at least 90% of the possible return comes in. Other
-  tests cover lost returns, outages, spells of low capacity and asking levels that move. Generated
-  ones win back the best partner from a poorer crowd, and find a stranger when capacity opens up,
-  with peers that answer in the same round. Most use the default settings, and in each a good peer
-  can be tried at what it asks.
+  tests cover lost returns, declined offers, outages, spells of low capacity and asking levels that
+  move. Generated ones win back the best partner from a poorer crowd, and find a stranger when
+  capacity opens up, with peers that answer in the same round. Most use the default settings, and in
+  each a good peer can be tried at what it asks.
+- That the advice on `stop_rounds` works, for peers that pay every 2 to 20 rounds, or lose 40% or
+  60% of their returns.
 - That weighing returns pays. Simulated peers that match what they get, up to a limit, give at least
   90% of it and get at most 25% more than it. One that gives a trickle below its price still brings
   over 90% of its full return, and one that gives a fixed amount isn't overpaid.

@@ -18,7 +18,8 @@ pub data Settings {
   steady_rounds: Positive = 3,
   lower_percent: Percent = 10,
   // A peer has stopped once it has given nothing for stop_rounds in a row, and its offer then goes
-  // up by raise_percent. Keep stop_rounds above the number of rounds that peers take to react.
+  // up by raise_percent. Keep stop_rounds above the number of rounds that peers take to react,
+  // and above a good peer's longest usual run of silent rounds.
   stop_rounds: Positive = 2,
   raise_percent: Percent = 20,
   // After a partner refuses a cut, it has to reciprocate for this many rounds before the next.

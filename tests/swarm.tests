@@ -13,6 +13,9 @@ data Peer {
   trickle: Units = 0,
   // How much it takes of an offer that's less than it asks.
   low_offer_percent: Int = 100,
+  // It pays all that it owes in each round whose number is a multiple of this.
+  batch_rounds: Int = 1,
+  owed: Units = 0,
   last_given: Int = 0,
   total_given: Int = 0,
 }
@@ -33,6 +36,7 @@ type Swarm {
   // How often a return is lost on the way.
   loss_percent: Int = 0,
   rng: random.Rng = random.new(1),
+  round: Int = 0,
 }
 
 fn Swarm.new(
@@ -50,13 +54,15 @@ fn Swarm.run(edit self, rounds: Int, capacity: Units) -> Int {
   for edit peer in @peers { peer.total_given = 0 }
   var total_received = 0
   for _ in 0..rounds {
+    @round += 1
     offers = Map.of(@slots.next_round(capacity), offer => (offer.peer, Int(offer.amount)))
     for id, edit peer in @peers {
       offer = offers.get(id) else 0
       given = if offer < peer.asks { offer * peer.low_offer_percent / 100 } else { offer }
       seen = if @is_lagging { peer.last_given } else { given }
       is_lost = seen >= peer.asks and @rng.below(100) < @loss_percent
-      received = if is_lost { 0 } else { peer.reply_to(seen) }
+      if not is_lost { peer.owed += peer.reply_to(seen) }
+      received = if @round % peer.batch_rounds == 0 { replace(edit peer.owed, 0) } else { 0 }
       @slots.report(id, given, received)
       peer.last_given = given
       peer.total_given += given
@@ -272,6 +278,45 @@ test "a better peer that comes late displaces a settled partner" {
   swarm.slots.join(3)
   _ = swarm.run(100, capacity: 100)
   expect swarm.run(200, capacity: 100) >= (500 + 30 + 30) * 200 * 90 / 100
+}
+
+const ann = Peer { asks: 10, gives: 1000 }
+
+// What a peer brings in each of rounds 1,501 to 3,000, at a capacity of 100, beside free riders.
+fn mean_return(peer: Peer, free_riders: Int, settings: Settings, loss_percent: Int = 0) -> Int {
+  peers = [peer] + List.filled(free_riders, Peer { asks: 1, gives: 0 })
+  var swarm = Swarm.new(peers, is_lagging: false, settings)
+  swarm.loss_percent = loss_percent
+  _ = swarm.run(1500, capacity: 100)
+  swarm.run(1500, capacity: 100) / 1500
+}
+
+test "a peer that pays every third round is lost with the defaults, and kept with stop_rounds 3" {
+  peer = Peer { ..ann, batch_rounds: 3 }
+  expect mean_return(peer, free_riders: 4, Settings { first_offer: 10 }) <= 210
+  expect mean_return(peer, free_riders: 4, Settings { first_offer: 10, stop_rounds: 3 }) >= 950
+}
+
+test "a peer that pays in batches is kept if stop_rounds is above its run of silent rounds" {
+  batch_rounds = each(2, 3, 4, 5, 8, 20)
+  settings = Settings {
+    first_offer: 10,
+    stop_rounds: batch_rounds,
+    memory_rounds: max(8, batch_rounds + 1),
+    weigh_returns: each(false, true),
+  }
+
+  expect mean_return(Peer { ..ann, batch_rounds }, free_riders: each(4, 50), settings) >= 940
+}
+
+test "a peer that loses returns is kept if stop_rounds is above its usual run of silent rounds" {
+  (loss_percent, stop_rounds) = each((40, 3), (60, 5))
+  possible = 1000 * (100 - loss_percent) / 100
+  free_riders = each(4, 50)
+  usual = Settings { first_offer: 10 }
+  patient = Settings { ..usual, stop_rounds, memory_rounds: 20 }
+  expect mean_return(ann, free_riders, usual, loss_percent) <= possible / 2
+  expect mean_return(ann, free_riders, patient, loss_percent) >= possible * 90 / 100
 }
 
 // What rounds 401 to 1,000 bring in all, at a capacity of 1,000.
