@@ -141,6 +141,11 @@ those, and has limits of its own. With it on:
   rounds.** Beside four free riders, one that earns you 1,000 a round and pays every third round
   brings about 200 with the defaults, and 976 with `stop_rounds` 3. Don't go much higher than you
   need, since each refused cut costs that many rounds of return.
+- With `memory_rounds` no more than `stop_rounds`, a routine cut drops even your best partner, which
+  then has to wait for a trial. Such settings are allowed, but **keep `memory_rounds` above
+  `stop_rounds`,** and check it whenever you raise that. Beside 50 free riders, a peer that gives
+  1,000 brings about 210 a round with `memory_rounds` 2, and 952 with 3. If returns get lost, keep
+  it well above, say at 20, since lost rounds add to those of a refused cut.
 - A peer that reacts a round late seems to answer a cut that it then refuses. If it stops just then,
   its last price is less than it asks.
 - Without `weigh_returns`, any return at all counts, so a peer that gives a trickle can collect the
@@ -170,7 +175,7 @@ With `weigh_returns`:
 | `steady_rounds`, `lower_percent` | 3, 10 | How many rounds of return lead to a cut, and its size. |
 | `stop_rounds`, `raise_percent` | 2, 20 | How many silent rounds in a row lead to a raise, and its size. Keep `stop_rounds` above the number of rounds that peers take to react, and above a good peer's longest usual run of silent rounds. |
 | `retest_rounds` | 40 | How many rounds of return come between a refused cut and the next. |
-| `memory_rounds` | 8 | How many rounds a return is averaged over. A partner that's silent for this many whole offers is dropped. |
+| `memory_rounds` | 8 | How many rounds a return is averaged over. A partner that's silent for this many whole offers is dropped. Keep it above `stop_rounds`. |
 | `weigh_returns` | false | Whether tokens count as nothing, and peers that give more for more are topped up. |
 
 A round looks at every identity that has ever joined. It took about 0.1 ms with a thousand peers,
@@ -279,8 +284,8 @@ calls that return.
   move. Generated ones win back the best partner from a poorer crowd, and find a stranger when
   capacity opens up, with peers that answer in the same round. Most use the default settings, and in
   each a good peer can be tried at what it asks.
-- That the advice on `stop_rounds` works, for peers that pay every 2 to 20 rounds, or lose 40% or
-  60% of their returns.
+- That the advice on `stop_rounds` and `memory_rounds` works, for peers that pay at once or every 2
+  to 20 rounds, or lose 40% or 60% of their returns.
 - That weighing returns pays. Simulated peers that match what they get, up to a limit, give at least
   90% of it and get at most 25% more than it. One that gives a trickle below its price still brings
   over 90% of its full return, and one that gives a fixed amount isn't overpaid.

@@ -25,7 +25,8 @@ pub data Settings {
   // After a partner refuses a cut, it has to reciprocate for this many rounds before the next.
   retest_rounds: Positive = 40,
   // How many of the latest rounds with a peer its return is averaged over. A partner that gives
-  // nothing for this many offers of its whole asking level is dropped.
+  // nothing for this many offers of its whole asking level is dropped. Keep it above stop_rounds,
+  // or a refused cut will drop its partner.
   memory_rounds: Positive = 8,
   // Whether it matters how much a peer gives for an offer, and not just that it gives something.
   // If so, a token counts as nothing, and a steady peer's offer is reviewed where it would be cut.

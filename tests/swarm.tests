@@ -319,6 +319,19 @@ test "a peer that loses returns is kept if stop_rounds is above its usual run of
   expect mean_return(ann, free_riders, patient, loss_percent) >= possible * 90 / 100
 }
 
+test "a routine cut drops the best partner unless memory_rounds is above stop_rounds" {
+  (stop_rounds, least_mean) = each((1, 970), (2, 940), (3, 920), (8, 800))
+  long = Settings {
+    first_offer: 10,
+    stop_rounds,
+    memory_rounds: stop_rounds + 1,
+    weigh_returns: each(false, true),
+  }
+
+  expect mean_return(ann, free_riders: 50, long) >= least_mean
+  expect mean_return(ann, free_riders: 50, Settings { ..long, memory_rounds: stop_rounds }) <= 220
+}
+
 // What rounds 401 to 1,000 bring in all, at a capacity of 1,000.
 fn settled_return(take peers: List<Peer>, is_lagging: Bool, settings: Settings) -> Int {
   var swarm = Swarm.new(peers, is_lagging, settings)
