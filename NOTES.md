@@ -1,11 +1,7 @@
 # Notes
 
 ## Open questions about the spec
-- **Should a suspension be able to end a trial?** Here it can't. The ticket has the others served as
-  if a suspended peer were away, which would end its trial, but SPEC.md and rule 2 let only leaving
-  do that. So `suspend` fails with `:on_trial` while the peer is owed more rounds of trial, and a
-  peer that sends corrupt blocks keeps up to `trial_rounds` - 1 more offers, unless the caller calls
-  `leave` first. The alternative is to make rule 2 "unless the peer leaves or is suspended".
+None.
 
 ## Rules that must always hold
 1. I'm never told to give more than my capacity, top-ups included, and every offer is a whole number

@@ -193,9 +193,9 @@ calls that return.
 - A round's offers are whole units that add up to no more than its capacity, top-ups included. They
   go to available peers, one each at most. A partner is offered exactly its asking level plus its
   top-up, and no more than its target. Without `weigh_returns` there are no top-ups.
-- The first partners share the capacity less the saved share. An available peer that has a return,
-  and isn't already on trial, is passed over only if it doesn't fit there beside the partners that
-  give back at least as much per unit.
+- The first partners are chosen within the capacity less the saved share. An available peer that has
+  a return, and isn't already on trial, is passed over only if it doesn't fit there beside the
+  partners that give back at least as much per unit.
 - Of the first partners, only the lowest ranked can be short of its target, and then it has all that
   was left for them. A partner that's chosen later is short only if no capacity is left.
 - In a round with no trial, the offers go to the first partners, in the same order. One that's short
@@ -240,8 +240,8 @@ calls that return.
 - A last price and a last rate are set as "How it chooses" says when a peer answers an offer, and
   nothing else changes them.
 - Each cut, raise, doubling and undoing of a cut comes in the round, and by the amount, that the
-  settings and NOTES.md say. Nothing else changes an asking level. It never rises after a round in
-  which the peer gave something, and never falls after one in which it didn't.
+  settings, "How it chooses" and NOTES.md say. Nothing else changes an asking level. It never rises
+  after a round in which the peer gave something, and never falls after one in which it didn't.
 - Tokens, reviews and starting over are exactly as "Weighing returns" says. Only a review sets a
   target above its asking level. A token never lowers that level, or sets a last price or last rate.
 - Without `weigh_returns`, while a partner gives something for each offer, it's never offered more
