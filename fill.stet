@@ -72,8 +72,10 @@ pub fn accept_best<Id: Key + Copy + Owned>(
         or each.asking_level + cost_of_rivals(each, accepted) > budget
     }
 
-    // The bids are sorted, so all that has been spent went to this one's rivals.
+    // The bids are sorted, so each one that has been accepted is a rival of this one.
     prove every rival in accepted { not is_better(bid, rival.bid) }
+
+    // So all that has been spent went to its rivals.
     prove cost_of_rivals(bid, accepted) == budget - left
     if bid.asking_level <= left {
       amount = min(bid.target, left)
