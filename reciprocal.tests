@@ -1,76 +1,41 @@
-// Makes slots in which each peer has joined and made a gift, so that it's a partner.
-fn with_gifts(
-  gifts: [(Str, Units)],
-  settings: Settings = Settings { first_offer: 10 },
-) -> Slots<Text> {
-  var slots = Slots<Text>.new(settings)
-  for (peer, gift) in gifts {
-    slots.join(peer)
-    slots.report(peer, given: 0, received: gift)
-  }
+import ./tests/helpers { nothing, play, record_of, run, shown, with_gifts, with_peers }
 
-  slots
+fn ann_gives_30(offer: Offer<Text>) -> Units {
+  if offer.peer == "ann" { 30 } else { 0 }
 }
 
-fn with_strangers(peers: [Str]) -> Slots<Text> {
-  var slots = Slots<Text>.new(Settings { first_offer: 10 })
-  for peer in peers { slots.join(peer) }
-  slots
+fn bo_gives_30(offer: Offer<Text>) -> Units {
+  if offer.peer == "bo" { 30 } else { 0 }
 }
-
-// Plays a round in which each offer is given in full, and only the generous peers give back.
-// Returns its offers as text, with a ? after the trial.
-fn play(edit slots: Slots<Text>, capacity: Units, generous: [Str] = []) -> Text {
-  offers = slots.next_round(capacity)
-  for offer in offers {
-    slots.report(
-      offer.peer,
-      given: offer.amount,
-      received: if generous.has(offer.peer) { 30 } else { 0 },
-    )
-  }
-
-  shown(offers)
-}
-
-fn shown(offers: [Offer<Text>]) -> Text {
-  offers
-    .map(offer => "{offer.peer}={offer.amount}{if offer.is_trial { "?" } else { "" }}")
-    .join(" ")
-}
-
-fn level_of(slots: Slots<Text>, peer: Str) -> Int? { slots.record(peer)?.asking_level() }
-
-fn return_of(slots: Slots<Text>, peer: Str) -> Int? { slots.record(peer)?.expected_return() }
 
 test "there are no offers without peers or without capacity" {
-  var nobody = with_gifts([]), somebody = with_gifts([("ann", 5)])
-  expect play(edit nobody, 100) == "" and play(edit somebody, 0) == ""
+  var nobody = with_peers([]), somebody = with_gifts([("ann", 5)])
+  expect play(edit nobody, 100, nothing) == "" and play(edit somebody, 0, nothing) == ""
 }
 
 test "partners come in order of return per unit" {
   var slots = with_gifts([("ann", 5), ("bo", 50), ("cy", 20)])
-  expect play(edit slots, 100) == "bo=10 cy=10 ann=10"
+  expect play(edit slots, 100, nothing) == "bo=10 cy=10 ann=10"
 }
 
 test "a steady partner is offered less, and one that stops is offered more" {
   var slots = with_gifts([("ann", 30), ("bo", 30)])
-  for _ in 0..3 { _ = play(edit slots, 100, ["ann"]) }
-  expect play(edit slots, 100) == "ann=9 bo=12"
+  _ = run(edit slots, 3, 100, ann_gives_30)
+  expect play(edit slots, 100, nothing) == "ann=9 bo=12"
 }
 
 test "the settings say when raises come, and how large they are" {
   settings = Settings { first_offer: 10, stop_rounds: 3, raise_percent: 50 }
-  var slots = with_gifts([("ann", 30)], settings), rounds = List<Text>()
-  for _ in 0..7 { rounds.push(play(edit slots, 100)) }
+  var slots = with_gifts([("ann", 30)], settings)
+  rounds = run(edit slots, 7, 100, nothing)
   expect rounds == ["ann=10", "ann=10", "ann=10", "ann=15", "ann=15", "ann=15", "ann=23"]
 }
 
 test "a partner that's silent for memory_rounds gets only trials" {
   memory_rounds = each(1, 3, 12)
   var slots = with_gifts([("ann", 30)], Settings { first_offer: 10, memory_rounds })
-  for _ in 0..memory_rounds { expect not play(edit slots, 1000).ends_with("?") }
-  for _ in 0..20 { expect play(edit slots, 1000).ends_with("?") }
+  for _ in 0..memory_rounds { expect not play(edit slots, 1000, nothing).ends_with("?") }
+  for _ in 0..20 { expect play(edit slots, 1000, nothing).ends_with("?") }
 }
 
 test "a partner isn't offered more when most of its offer never reached it" {
@@ -81,7 +46,8 @@ test "a partner isn't offered more when most of its offer never reached it" {
     slots.report("bo", given: 6, received: 0)
   }
 
-  expect level_of(slots, "ann") == 10 and level_of(slots, "bo") == 12
+  expect record_of(slots, "ann").asking_level() == 10
+  expect record_of(slots, "bo").asking_level() == 12
 }
 
 test "a small gift doesn't cost a good partner its place" {
@@ -91,13 +57,13 @@ test "a small gift doesn't cost a good partner its place" {
     slots.report("ann", given: 0, received: 1)
   }
 
-  expect play(edit slots, 15) == "ann=10 bo=5?"
+  expect play(edit slots, 15, nothing) == "ann=10 bo=5?"
 }
 
 test "reports within a round add up" {
   var slots = with_gifts([("ann", 5), ("ann", 7)])
   _ = slots.next_round(100)
-  expect return_of(slots, "ann") == 12
+  expect record_of(slots, "ann").expected_return() == 12
 }
 
 test "a refused report changes nothing" {
@@ -112,45 +78,47 @@ test "a refused report changes nothing" {
 
 test "a peer that leaves gets no offer, and comes back to its record" {
   var slots = with_gifts([("ann", 30)])
-  for _ in 0..3 { _ = play(edit slots, 100, ["ann"]) }
+  _ = run(edit slots, 3, 100, ann_gives_30)
   slots.leave("ann")
-  expect play(edit slots, 100) == "" and not slots.is_connected("ann")
+  expect play(edit slots, 100, nothing) == "" and not slots.is_connected("ann")
   slots.join("ann")
-  expect play(edit slots, 100) == "ann=9" and return_of(slots, "ann") == 30
+  expect play(edit slots, 100, nothing) == "ann=9"
+  expect record_of(slots, "ann").expected_return() == 30
 }
 
 test "reconnecting doesn't hide a round without a return" {
   var slots = with_gifts([("ann", 30)])
-  _ = play(edit slots, 100)
+  _ = play(edit slots, 100, nothing)
   slots.leave("ann")
   slots.join("ann")
-  _ = play(edit slots, 100)
-  expect return_of(slots, "ann") == 15
+  _ = play(edit slots, 100, nothing)
+  expect record_of(slots, "ann").expected_return() == 15
 }
 
 test "the last answer is the latest offer for which the peer gave something" {
   var slots = with_gifts([("ann", 90)])
-  expect play(edit slots, 100, ["ann"]) == "ann=10" and slots.record("ann")?.last_answer is none
+  expect play(edit slots, 100, ann_gives_30) == "ann=10"
+  expect slots.record("ann")?.last_answer is none
 
   // Her return is now 60, which is more than the 30 that she gave.
-  _ = play(edit slots, 100)
+  _ = play(edit slots, 100, nothing)
   expect slots.record("ann")?.last_answer == Answer { price: 10, worth: 60 }
 
   // Silence, a gift without an offer and reconnecting all leave it alone.
-  _ = play(edit slots, 0)
+  _ = play(edit slots, 0, nothing)
   slots.report("ann", given: 0, received: 5)
   slots.leave("ann")
   slots.join("ann")
-  expect play(edit slots, 4) == "ann=4?"
+  expect play(edit slots, 4, nothing) == "ann=4?"
   expect slots.record("ann")?.last_answer == Answer { price: 10, worth: 60 }
 
   slots.report("ann", given: 0, received: 200)
-  _ = play(edit slots, 0)
+  _ = play(edit slots, 0, nothing)
   expect slots.record("ann")?.last_answer == Answer { price: 4, worth: 200 }
 }
 
 test "a stranger that leaves gets no record" {
-  var slots = with_gifts([])
+  var slots = with_peers([])
   slots.leave("ann")
   expect slots.record("ann") is none
 }
@@ -168,26 +136,26 @@ fn tried_in(edit slots: Slots<Text>, rounds: Int) -> Text {
 }
 
 test "strangers take turns, each for a full term" {
-  var slots = with_strangers(["ann", "bo"])
+  var slots = with_peers(["ann", "bo"])
   expect tried_in(edit slots, 9) == "ann ann ann bo bo bo ann ann ann"
 }
 
 test "a newcomer goes behind those who were already waiting" {
-  var slots = with_strangers(["ann", "bo"])
+  var slots = with_peers(["ann", "bo"])
   expect tried_in(edit slots, 4) == "ann ann ann bo"
   slots.join("cy")
   expect tried_in(edit slots, 9) == "bo bo ann ann ann cy cy cy bo"
 }
 
 test "a stranger that gives back becomes a partner when its term is over" {
-  var slots = with_strangers(["ann", "bo"])
-  for _ in 0..3 { expect play(edit slots, 100, ["ann"]) == "ann=10?" }
-  expect play(edit slots, 100) == "ann=9 bo=10?"
+  var slots = with_peers(["ann", "bo"])
+  for _ in 0..3 { expect play(edit slots, 100, ann_gives_30) == "ann=10?" }
+  expect play(edit slots, 100, nothing) == "ann=9 bo=10?"
 }
 
 test "partners can't crowd out the trial slot" {
   var slots = with_gifts([("cy", 0), ("ann", 90), ("bo", 80), ("di", 70), ("ed", 60)])
-  expect play(edit slots, 40) == "ann=10 bo=10 di=10 cy=10?"
+  expect play(edit slots, 40, nothing) == "ann=10 bo=10 di=10 cy=10?"
 }
 
 test "what the trial doesn't need goes to partners" {
@@ -202,7 +170,7 @@ test "what the trial doesn't need goes to partners" {
 }
 
 test "leaving ends a trial, and rejoining doesn't win it back" {
-  var slots = with_strangers(["ann", "bo"])
+  var slots = with_peers(["ann", "bo"])
   expect tried_in(edit slots, 1) == "ann"
   slots.leave("ann")
   slots.join("ann")
@@ -210,7 +178,7 @@ test "leaving ends a trial, and rejoining doesn't win it back" {
 }
 
 test "a waiting peer keeps its place in line when it reconnects" {
-  var slots = with_strangers(["ann", "bo", "cy"])
+  var slots = with_peers(["ann", "bo", "cy"])
   slots.leave("bo")
   expect tried_in(edit slots, 4) == "ann ann ann cy"
   slots.join("bo")
@@ -218,13 +186,13 @@ test "a waiting peer keeps its place in line when it reconnects" {
 }
 
 test "a trial shrinks with capacity, and pauses while there's none" {
-  var slots = with_strangers(["ann", "bo"])
-  rounds = [100, 0, 0, 1, 100, 100].map(capacity => play(edit slots, capacity))
+  var slots = with_peers(["ann", "bo"])
+  rounds = [100, 0, 0, 1, 100, 100].map(capacity => play(edit slots, capacity, nothing))
   expect rounds == ["ann=10?", "", "", "ann=1?", "ann=10?", "bo=10?"]
 }
 
 test "a free rider is offered more than the saved share ever more rarely" {
-  var slots = with_strangers(["ann"]), generous_trials = List<Int>()
+  var slots = with_peers(["ann"]), generous_trials = List<Int>()
   for trial in 1..=40 {
     for _ in 0..3 {
       amount = slots.next_round(100)[0].amount
@@ -237,70 +205,68 @@ test "a free rider is offered more than the saved share ever more rarely" {
 }
 
 test "a stranger is offered its asking level in its next trial after capacity opens up" {
-  var slots = Slots<Text>.new(Settings { first_offer: 30 })
-  slots.join("bo")
-  for _ in 1..=1600 { _ = play(edit slots, 20) }
-  expect [100; 3].map(capacity => play(edit slots, capacity)) == ["bo=20?", "bo=20?", "bo=30?"]
+  var slots = with_peers(["bo"], Settings { first_offer: 30 })
+  _ = run(edit slots, 1600, 20, nothing)
+  expect [100; 3].map(capacity => play(edit slots, capacity, nothing))
+    == ["bo=20?", "bo=20?", "bo=30?"]
 }
 
 test "a trial uses spare capacity for its whole term if that makes its first offer the largest yet" {
-  var slots = with_strangers(["cy"])
+  var slots = with_peers(["cy"])
   terms = [[10, 10, 20], [20, 40, 40], [80, 80, 100], [100; 3], [20; 3], [20; 3], [20; 3], [100; 3]]
   for term in terms {
-    for amount in term { expect play(edit slots, 100) == "cy={amount}?" }
+    for amount in term { expect play(edit slots, 100, nothing) == "cy={amount}?" }
   }
 }
 
 test "a gift doesn't restart the count of trials, and still clears the way for a step up" {
-  var slots = Slots<Text>.new(Settings { first_offer: 200, trial_rounds: 2 })
-  slots.join("ann")
-  for _ in 0..4 { expect play(edit slots, 100) == "ann=100?" }
-  expect play(edit slots, 100) == "ann=20?"
+  var slots = with_peers(["ann"], Settings { first_offer: 200, trial_rounds: 2 })
+  for _ in 0..4 { expect play(edit slots, 100, nothing) == "ann=100?" }
+  expect play(edit slots, 100, nothing) == "ann=20?"
 
   // She makes a gift while her 3rd trial is paused, and the rest of it still isn't a full turn.
-  _ = play(edit slots, 0)
+  _ = play(edit slots, 0, nothing)
   slots.report("ann", given: 0, received: 1)
-  expect play(edit slots, 100) == "ann=20?"
+  expect play(edit slots, 100, nothing) == "ann=20?"
 
   // Her 4th is, and her 5th offers more than any since the gift.
-  rounds = [50, 50, 100, 100, 100].map(capacity => play(edit slots, capacity))
+  rounds = [50, 50, 100, 100, 100].map(capacity => play(edit slots, capacity, nothing))
   expect rounds == ["ann=50?", "ann=50?", "ann=100?", "ann=100?", "ann=20?"]
 }
 
 test "the offer that a peer last answered isn't among those that a trial has to pass" {
-  var slots = Slots<Text>.new(Settings { first_offer: 90, trial_rounds: 1 })
-  slots.join("ann")
-  expect play(edit slots, 100, ["ann"]) == "ann=90?"
-  rounds = [50, 50, 100].map(capacity => play(edit slots, capacity))
+  var slots = with_peers(["ann"], Settings { first_offer: 90, trial_rounds: 1 })
+  expect play(edit slots, 100, ann_gives_30) == "ann=90?"
+  rounds = [50, 50, 100].map(capacity => play(edit slots, capacity, nothing))
   expect rounds == ["ann=50?", "ann=50?", "ann=90?"]
 }
 
 test "a trial whose first offer is the largest yet makes no partner give way" {
   // Ann's return becomes 16, and her last rate 30 for 90. Bo comes in between the two.
   var slots = with_gifts([("ann", 2)], Settings { first_offer: 90, trial_rounds: 1 })
-  expect play(edit slots, 120, ["ann"]) == "ann=90"
-  for _ in 0..2 { expect play(edit slots, 50) == "ann=50?" }
+  expect play(edit slots, 120, ann_gives_30) == "ann=90"
+  for _ in 0..2 { expect play(edit slots, 50, nothing) == "ann=50?" }
   slots.join("bo")
   slots.report("bo", given: 0, received: 20)
 
   // Her 3rd trial only gets what Bo leaves, and he gives way to her 4th.
-  expect play(edit slots, 160, ["bo"]) == "bo=90 ann=70?"
-  expect play(edit slots, 160, ["bo"]) == "ann=90?"
+  expect play(edit slots, 160, bo_gives_30) == "bo=90 ann=70?"
+  expect play(edit slots, 160, bo_gives_30) == "ann=90?"
 }
 
 test "a free rider that starts to give becomes a partner at what it was offered" {
-  var slots = with_strangers(["ann"])
-  for _ in 0..60 { _ = play(edit slots, 100) }
-  expect level_of(slots, "ann") == 160
-  expect play(edit slots, 100, ["ann"]) == "ann=20?"
-  for _ in 0..2 { _ = play(edit slots, 100, ["ann"]) }
-  expect play(edit slots, 100) == "ann=20"
+  var slots = with_peers(["ann"])
+  _ = run(edit slots, 60, 100, nothing)
+  expect record_of(slots, "ann").asking_level() == 160
+  expect play(edit slots, 100, ann_gives_30) == "ann=20?"
+  _ = run(edit slots, 2, 100, ann_gives_30)
+  expect play(edit slots, 100, nothing) == "ann=20"
 }
 
 // Ann is alone for two rounds, and only gives in the first. The others then join with a gift, and
 // give as much for each offer. Returns the offers of round 3 and those after it, at each capacity.
 fn after_ann_stops(ann_gives: Units, others: [(Str, Units)], capacities: [Units]) -> List<Text> {
-  var slots = Slots<Text>.new(Settings {
+  var slots = with_peers(["ann"], Settings {
     first_offer: 40,
     trial_rounds: 1,
     memory_rounds: 1,
@@ -308,24 +274,15 @@ fn after_ann_stops(ann_gives: Units, others: [(Str, Units)], capacities: [Units]
     stop_rounds: 100,
   })
 
-  slots.join("ann")
-  expect shown(slots.next_round(100)) == "ann=40?"
-  slots.report("ann", given: 40, received: ann_gives)
-  expect play(edit slots, 100) == if ann_gives > 0 { "ann=40" } else { "ann=40?" }
+  expect play(edit slots, 100, _ => ann_gives) == "ann=40?"
+  expect play(edit slots, 100, nothing) == if ann_gives > 0 { "ann=40" } else { "ann=40?" }
   for (peer, gift) in others {
     slots.join(peer)
     slots.report(peer, given: 0, received: gift)
   }
 
-  capacities.map(capacity => {
-    offers = slots.next_round(capacity)
-    for offer in offers {
-      received = others.first_where(((peer, _)) => peer == offer.peer)?.1 else 0
-      slots.report(offer.peer, given: offer.amount, received)
-    }
-
-    shown(offers)
-  })
+  gifts = Map.of_pairs(others)
+  capacities.map(capacity => play(edit slots, capacity, offer => gifts.get(offer.peer) else 0))
 }
 
 test "a partner gives way in a better peer's 1st, 2nd and 4th trial since it answered" {
@@ -360,15 +317,14 @@ fn with_ann_outbid(others: [(Str, Positive, Units)], capacity: Units) -> Text {
 
   for (peer, price, gives) in others {
     slots.join(peer)
-    expect shown(slots.next_round(price)) == "{peer}={price}?"
-    slots.report(peer, given: price, received: gives)
+    expect play(edit slots, price, _ => gives) == "{peer}={price}?"
     slots.leave(peer)
   }
 
   slots.join("ann")
   _ = slots.next_round(50)
   slots.report("ann", given: 50, received: 500)
-  expect play(edit slots, 100) == "ann=50"
+  expect play(edit slots, 100, nothing) == "ann=50"
   for (peer, _, _) in others { slots.join(peer) }
   shown(slots.next_round(capacity))
 }

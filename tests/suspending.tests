@@ -1,19 +1,10 @@
 // Suspending a peer for a number of rounds.
 
 import random
-import reciprocal { Offer, Record, Settings, Slots, Units }
+import reciprocal { Offer, Settings, Slots, Units }
 import sim
 import tasks
-
-const usual = Settings { first_offer: 10 }
-
-fn with_peers(peers: [Str], settings: Settings = usual) -> Slots<Text> {
-  var slots = Slots<Text>.new(settings)
-  for peer in peers { slots.join(peer) }
-  slots
-}
-
-fn ann(slots: Slots<Text>) -> Record { slots.record("ann") else panic("Ann has joined") }
+import ./helpers { defaults, nothing, play, record_of, run, shown, with_peers }
 
 // For any offer, Ann gives 40, Bo gives 20, and the others give nothing.
 fn fixed(offer: Offer<Text>) -> Units {
@@ -24,61 +15,35 @@ fn fixed(offer: Offer<Text>) -> Units {
   }
 }
 
-// Plays rounds in which each offer is given in full, and answered as `gives` says. Returns each
-// round's offers as text.
-fn run(
-  edit slots: Slots<Text>,
-  rounds: Int,
-  gives: fn(Offer<Text>) -> Units,
-  capacity: Units = 50,
-) -> List<Text> {
-  var played = List<Text>()
-  for _ in 0..rounds {
-    offers = slots.next_round(capacity)
-    for offer in offers {
-      slots.report(offer.peer, given: offer.amount, received: gives(offer))
-    }
-
-    played.push(offers.map(shown).join(" "))
-  }
-
-  played
-}
-
-// A trial has a ? after it, and a top-up is shown in brackets.
-fn shown(offer: Offer<Text>) -> Text {
-  top_up = if offer.top_up > 0 { "({offer.top_up})" } else { "" }
-  "{offer.peer}={offer.amount}{top_up}{if offer.is_trial { "?" } else { "" }}"
-}
-
 // Ann is alone, and has just answered her first offer as a partner.
 fn with_ann_as_partner() -> Slots<Text> {
   var slots = with_peers(["ann"])
-  expect run(edit slots, 4, fixed) == ["ann=10?", "ann=10?", "ann=10?", "ann=9"]
+  expect run(edit slots, 4, 50, fixed) == ["ann=10?", "ann=10?", "ann=10?", "ann=9"]
   slots
 }
 
 test "a suspended peer sits out its rounds, and comes back to its estimates" {
   var slots = with_ann_as_partner()
   slots.suspend("ann", 2)
-  expect ann(slots).rounds_to_sit_out == 2 and slots.is_connected("ann")
+  expect record_of(slots, "ann").rounds_to_sit_out == 2 and slots.is_connected("ann")
   for left in [1, 0] {
-    expect run(edit slots, 1, fixed) == [""]
-    expect ann(slots).rounds_to_sit_out == left and slots.is_connected("ann")
+    expect play(edit slots, 50, fixed) == ""
+    expect record_of(slots, "ann").rounds_to_sit_out == left and slots.is_connected("ann")
   }
 
-  expect run(edit slots, 1, fixed) == ["ann=9"] and slots.is_connected("ann")
-  expect ann(slots).expected_return() == 40 and ann(slots).rounds_waited == 2
+  expect play(edit slots, 50, fixed) == "ann=9" and slots.is_connected("ann")
+  expect record_of(slots, "ann").expected_return() == 40
+  expect record_of(slots, "ann").rounds_waited == 2
 }
 
 test "a round with no capacity, or while the peer is away, is one of its rounds" {
   var slots = with_ann_as_partner()
   slots.suspend("ann", 3)
-  expect run(edit slots, 1, fixed, capacity: 0) == [""]
+  expect play(edit slots, 0, fixed) == ""
   slots.leave("ann")
-  expect run(edit slots, 1, fixed) == [""]
+  expect play(edit slots, 50, fixed) == ""
   slots.join("ann")
-  expect run(edit slots, 2, fixed) == ["", "ann=9"]
+  expect run(edit slots, 2, 50, fixed) == ["", "ann=9"]
 }
 
 test "a peer that's away can be suspended, and stays away" {
@@ -87,42 +52,43 @@ test "a peer that's away can be suspended, and stays away" {
   slots.suspend("ann", 2)
   expect not slots.is_connected("ann")
   slots.join("ann")
-  expect run(edit slots, 3, fixed) == ["", "", "ann=9"]
+  expect run(edit slots, 3, 50, fixed) == ["", "", "ann=9"]
 }
 
 test "a second suspension replaces what's left of the first" {
   var slots = with_ann_as_partner()
   slots.suspend("ann", Int.max_value())
-  expect run(edit slots, 1, fixed) == [""] and ann(slots).rounds_to_sit_out == Int.max_value() - 1
+  expect play(edit slots, 50, fixed) == ""
+  expect record_of(slots, "ann").rounds_to_sit_out == Int.max_value() - 1
 
   var lifted = copy slots
   lifted.suspend("ann", 0)
-  expect run(edit lifted, 1, fixed) == ["ann=9"]
+  expect play(edit lifted, 50, fixed) == "ann=9"
   slots.suspend("ann", 1)
-  expect run(edit slots, 2, fixed) == ["", "ann=9"]
+  expect run(edit slots, 2, 50, fixed) == ["", "ann=9"]
 }
 
 test "the others get a suspended partner's capacity" {
   var slots =
-    with_peers(["ann", "bo", "cy"], Settings { ..usual, trial_rounds: 1, steady_rounds: 20 })
-  expect run(edit slots, 3, fixed, capacity: 20) == ["ann=10?", "ann=10 bo=10?", "ann=10 cy=10?"]
+    with_peers(["ann", "bo", "cy"], Settings { ..defaults, trial_rounds: 1, steady_rounds: 20 })
+  expect run(edit slots, 3, 20, fixed) == ["ann=10?", "ann=10 bo=10?", "ann=10 cy=10?"]
   slots.suspend("ann", 2)
-  expect run(edit slots, 3, fixed, capacity: 20) == ["bo=10 cy=10?", "bo=10 cy=4?", "ann=10 bo=10?"]
+  expect run(edit slots, 3, 20, fixed) == ["bo=10 cy=10?", "bo=10 cy=4?", "ann=10 bo=10?"]
 }
 
 test "a suspended stranger is passed over for trials, and keeps its place in line" {
   var slots = with_peers(["ann", "bo", "cy"])
   slots.suspend("ann", 4)
-  expect run(edit slots, 7, _ => 0)
+  expect run(edit slots, 7, 50, nothing)
     == ["bo=10?", "bo=10?", "bo=20?", "cy=10?", "cy=10?", "cy=20?", "ann=10?"]
 }
 
 test "a gift from a peer that's sitting out can make it a partner afterward" {
   var slots = with_peers(["ann"])
   slots.suspend("ann", 2)
-  expect run(edit slots, 1, fixed) == [""]
+  expect play(edit slots, 50, fixed) == ""
   slots.report("ann", given: 0, received: 30)
-  expect run(edit slots, 2, fixed) == ["", "ann=10"]
+  expect run(edit slots, 2, 50, fixed) == ["", "ann=10"]
 }
 
 test "a suspended peer keeps its target and its previous review" {
@@ -134,19 +100,19 @@ test "a suspended peer keeps its target and its previous review" {
     weigh_returns: true,
   })
 
-  expect run(edit slots, 5, offer => min(offer.amount, 150), capacity: 1000)[4] == "ann=144(54)"
+  expect run(edit slots, 5, 1000, offer => min(offer.amount, 150))[4] == "ann=144(54)"
   slots.suspend("ann", 2)
-  expect run(edit slots, 4, offer => min(offer.amount, 150), capacity: 1000)
+  expect run(edit slots, 4, 1000, offer => min(offer.amount, 150))
     == ["", "", "ann=173(83)", "ann=155(65)"]
 }
 
 test "an offer stands in the round when its peer is suspended, and so does the silence after it" {
   var slots = with_peers(["ann"])
   slots.report("ann", given: 0, received: 30)
-  expect slots.next_round(50).map(shown) == ["ann=10"]
+  expect shown(slots.next_round(50)) == "ann=10"
   slots.suspend("ann", 1)
   slots.report("ann", given: 10, received: 0)
-  expect run(edit slots, 1, fixed) == [""] and ann(slots).expected_return() == 15
+  expect play(edit slots, 50, fixed) == "" and record_of(slots, "ann").expected_return() == 15
 }
 
 test "a peer that has never joined can't be suspended" {
@@ -154,29 +120,29 @@ test "a peer that has never joined can't be suspended" {
   expect slots.suspend("zed", each(0, 2)) fails :unknown_peer
   expect slots.record("zed") is none
   slots.join("zed")
-  expect run(edit slots, 1, fixed) == ["zed=10?"]
+  expect play(edit slots, 50, fixed) == "zed=10?"
 }
 
 test "a peer can't be suspended until the last round of its trial, even if that's paused" {
   var slots = with_peers(["ann", "cy"])
   for (capacity, offers) in [(50, "ann=10?"), (0, ""), (50, "ann=10?")] {
-    expect run(edit slots, 1, fixed, capacity) == [offers]
+    expect play(edit slots, capacity, fixed) == offers
     expect slots.suspend("ann", 1) fails :on_trial
     slots.suspend("ann", 0)
   }
 
-  expect run(edit slots, 1, fixed) == ["ann=10?"]
+  expect play(edit slots, 50, fixed) == "ann=10?"
   slots.suspend("ann", 1)
-  expect run(edit slots, 2, fixed) == ["cy=10?", "ann=9 cy=10?"]
+  expect run(edit slots, 2, 50, fixed) == ["cy=10?", "ann=9 cy=10?"]
 }
 
 test "a peer on trial can be suspended once it has left, and joining doesn't undo that" {
   var slots = with_peers(["ann", "cy"])
-  expect run(edit slots, 1, fixed) == ["ann=10?"]
+  expect play(edit slots, 50, fixed) == "ann=10?"
   slots.leave("ann")
   slots.suspend("ann", 2)
   slots.join("ann")
-  expect run(edit slots, 3, fixed) == ["cy=10?", "cy=10?", "ann=10 cy=20?"]
+  expect run(edit slots, 3, 50, fixed) == ["cy=10?", "cy=10?", "ann=10 cy=20?"]
 }
 
 test "a negative number of rounds panics" {
@@ -191,7 +157,12 @@ test "a negative number of rounds panics" {
 test "the others are served just as if a suspended peer were away" (seed: u32) {
   var rng = random.new(seed)
   peers: List<Str> = ["ann", "bo", "cy", "di"]
-  settings = Settings { ..usual, trial_rounds: 1 + rng.below(3), weigh_returns: each(false, true) }
+  settings = Settings {
+    ..defaults,
+    trial_rounds: 1 + rng.below(3),
+    weigh_returns: each(false, true),
+  }
+
   var suspended = with_peers(peers, settings), away = with_peers(peers, settings)
   for _ in 0..30 {
     peer = peers[rng.below(4)]
@@ -211,7 +182,7 @@ fn expect_same_offers(edit a: Slots<Text>, edit b: Slots<Text>, rounds: Int, edi
   for _ in 0..rounds {
     capacity = rng.below(60)
     gives_up_to = rng.below(30)
-    expect run(edit a, 1, offer => min(fixed(offer), gives_up_to), capacity)
-      == run(edit b, 1, offer => min(fixed(offer), gives_up_to), capacity)
+    expect play(edit a, capacity, offer => min(fixed(offer), gives_up_to))
+      == play(edit b, capacity, offer => min(fixed(offer), gives_up_to))
   }
 }
