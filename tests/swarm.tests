@@ -2,6 +2,7 @@
 
 import random
 import reciprocal { Settings, Slots, Units }
+import ./helpers { defaults }
 
 // A peer that gives back a fixed amount whenever it gets at least what it asks.
 data Peer {
@@ -20,6 +21,8 @@ data Peer {
   total_given: Int = 0,
 }
 
+fn free_riders(count: Int) -> List<Peer> { List.filled(count, Peer { asks: 1, gives: 0 }) }
+
 fn Peer.reply_to(self, amount: Units) -> Units {
   if amount < @asks {
     return if amount > 0 { @trickle } else { 0 }
@@ -34,7 +37,7 @@ type Swarm {
   // Whether peers answer what they got in the round before, as tit-for-tat clients do.
   is_lagging: Bool,
   // How often a return is lost on the way.
-  loss_percent: Int = 0,
+  loss_percent: Int,
   rng: random.Rng = random.new(1),
   round: Int = 0,
 }
@@ -42,11 +45,12 @@ type Swarm {
 fn Swarm.new(
   take peers: List<Peer>,
   is_lagging: Bool,
-  settings: Settings = Settings { first_offer: 10 },
+  settings: Settings = defaults,
+  loss_percent: Int = 0,
 ) -> Swarm {
   var slots = Slots<Int>.new(settings)
   for id in 0..peers.size { slots.join(id) }
-  Swarm { peers, slots, is_lagging }
+  Swarm { peers, slots, is_lagging, loss_percent }
 }
 
 // Returns the total that was received. Each peer's total_given starts again from 0.
@@ -71,6 +75,13 @@ fn Swarm.run(edit self, rounds: Int, capacity: Units) -> Int {
   }
 
   total_received
+}
+
+// Runs on to round `last`, and returns the mean of what was received from round `first` on.
+fn Swarm.mean_return(edit self, capacity: Units, first: Int = 1501, last: Int = 3000) -> F64 {
+  _ = @run(first - 1 - @round, capacity)
+  rounds = last - @round
+  F64(@run(rounds, capacity)) / F64(rounds)
 }
 
 test "a lone peer's asking level is learned to within one cut" {
@@ -98,7 +109,7 @@ test "no partner is lost by turning down all or part of a low offer" (seed: u32)
 }
 
 test "the best partners are found in a crowd of free riders and poor deals" {
-  var peers = List.filled(10, Peer { asks: 1, gives: 0 })
+  var peers = free_riders(10)
   peers.append(List.filled(5, Peer { asks: 30, gives: 10 }))
   peers.append(List.filled(4, Peer { asks: 17, gives: 100 }))
   var swarm = Swarm.new(peers, is_lagging: each(false, true))
@@ -108,8 +119,8 @@ test "the best partners are found in a crowd of free riders and poor deals" {
 }
 
 test "lost returns don't drive the offer up and up" {
-  var swarm = Swarm.new([Peer { asks: 100_000, gives: 50 }], is_lagging: each(false, true))
-  swarm.loss_percent = 10
+  var swarm =
+    Swarm.new([Peer { asks: 100_000, gives: 50 }], is_lagging: each(false, true), loss_percent: 10)
   _ = swarm.run(500, capacity: 10_000_000)
   expect swarm.run(2000, capacity: 10_000_000) >= 50 * 2000 * 80 / 100
   expect swarm.peers[0].total_given <= 100_000 * 2000 * 125 / 100
@@ -126,10 +137,8 @@ test "the offer follows a partner whose asking level moves" {
 }
 
 test "a partner that asks for more than the saved share is won back after an outage" {
-  var swarm = Swarm.new(
-    [Peer { asks: 60, gives: 50 }, Peer { asks: 1, gives: 0 }],
-    is_lagging: each(false, true),
-  )
+  var swarm =
+    Swarm.new([Peer { asks: 60, gives: 50 }] + free_riders(1), is_lagging: each(false, true))
   _ = swarm.run(100, capacity: 100)
   swarm.peers[0].gives = 0
 
@@ -240,7 +249,7 @@ test "a good partner is served again after a long spell of too little capacity" 
 test "a good stranger is found in its next trial once there's capacity for it" (seed: u32) {
   var rng = random.new(seed)
   asks = 21 + rng.below(60)
-  var peers = List.filled(1 + rng.below(4), Peer { asks: 1, gives: 0 })
+  var peers = free_riders(1 + rng.below(4))
   peers[rng.below(peers.size)] = Peer { asks, gives: 1000 }
   settings = Settings { first_offer: asks + rng.below(20), trial_rounds: 1 + rng.below(4) }
   var swarm = Swarm.new(peers, is_lagging: false, settings)
@@ -282,19 +291,11 @@ test "a better peer that comes late displaces a settled partner" {
 
 const ann = Peer { asks: 10, gives: 1000 }
 
-// What a peer brings in each of rounds 1,501 to 3,000, at a capacity of 100, beside free riders.
-fn mean_return(peer: Peer, free_riders: Int, settings: Settings, loss_percent: Int = 0) -> Int {
-  peers = [peer] + List.filled(free_riders, Peer { asks: 1, gives: 0 })
-  var swarm = Swarm.new(peers, is_lagging: false, settings)
-  swarm.loss_percent = loss_percent
-  _ = swarm.run(1500, capacity: 100)
-  swarm.run(1500, capacity: 100) / 1500
-}
-
 test "a peer that pays every third round is lost with the defaults, and kept with stop_rounds 3" {
-  peer = Peer { ..ann, batch_rounds: 3 }
-  expect mean_return(peer, free_riders: 4, Settings { first_offer: 10 }) <= 210
-  expect mean_return(peer, free_riders: 4, Settings { first_offer: 10, stop_rounds: 3 }) >= 950
+  peers = [Peer { ..ann, batch_rounds: 3 }] + free_riders(4)
+  patient = Settings { ..defaults, stop_rounds: 3 }
+  expect Swarm.new(peers, is_lagging: false).mean_return(capacity: 100) <= 210
+  expect Swarm.new(peers, is_lagging: false, patient).mean_return(capacity: 100) >= 950
 }
 
 test "a peer that pays in batches is kept if stop_rounds is above its run of silent rounds" {
@@ -306,21 +307,23 @@ test "a peer that pays in batches is kept if stop_rounds is above its run of sil
     weigh_returns: each(false, true),
   }
 
-  expect mean_return(Peer { ..ann, batch_rounds }, free_riders: each(4, 50), settings) >= 940
+  peers = [Peer { ..ann, batch_rounds }] + free_riders(each(4, 50))
+  expect Swarm.new(peers, is_lagging: false, settings).mean_return(capacity: 100) >= 940
 }
 
 test "a peer that loses returns is kept if stop_rounds is above its usual run of silent rounds" {
   (loss_percent, stop_rounds) = each((40, 3), (60, 5))
-  possible = 1000 * (100 - loss_percent) / 100
-  free_riders = each(4, 50)
-  usual = Settings { first_offer: 10 }
-  patient = Settings { ..usual, stop_rounds, memory_rounds: 20 }
-  expect mean_return(ann, free_riders, usual, loss_percent) <= possible / 2
-  expect mean_return(ann, free_riders, patient, loss_percent) >= possible * 90 / 100
+  possible = F64(1000 * (100 - loss_percent) / 100)
+  peers = [ann] + free_riders(each(4, 50))
+  settings = Settings { ..defaults, stop_rounds, memory_rounds: 20 }
+  var usual = Swarm.new(peers, is_lagging: false, defaults, loss_percent)
+  var patient = Swarm.new(peers, is_lagging: false, settings, loss_percent)
+  expect usual.mean_return(capacity: 100) <= possible / 2
+  expect patient.mean_return(capacity: 100) >= possible * 90 / 100
 }
 
 test "a routine cut drops the best partner unless memory_rounds is above stop_rounds" {
-  (stop_rounds, least_mean) = each((1, 970), (2, 940), (3, 920), (8, 800))
+  (stop_rounds, least_mean) = each((1, 970.0), (2, 940.0), (3, 920.0), (8, 800.0))
   long = Settings {
     first_offer: 10,
     stop_rounds,
@@ -328,38 +331,34 @@ test "a routine cut drops the best partner unless memory_rounds is above stop_ro
     weigh_returns: each(false, true),
   }
 
-  expect mean_return(ann, free_riders: 50, long) >= least_mean
-  expect mean_return(ann, free_riders: 50, Settings { ..long, memory_rounds: stop_rounds }) <= 220
-}
-
-// What rounds 401 to 1,000 bring in all, at a capacity of 1,000.
-fn settled_return(take peers: List<Peer>, is_lagging: Bool, settings: Settings) -> Int {
-  var swarm = Swarm.new(peers, is_lagging, settings)
-  _ = swarm.run(400, capacity: 1000)
-  swarm.run(600, capacity: 1000)
+  short = Settings { ..long, memory_rounds: stop_rounds }
+  peers = [ann] + free_riders(50)
+  expect Swarm.new(peers, is_lagging: false, long).mean_return(capacity: 100) >= least_mean
+  expect Swarm.new(peers, is_lagging: false, short).mean_return(capacity: 100) <= 220
 }
 
 test "peers that match what they get are only worth having if returns are weighed" {
-  peers = List.filled(4, Peer { asks: 1, gives: 150, is_matching: true })
-    + List.filled(10, Peer { asks: 1, gives: 0 })
-  weighing = Settings { first_offer: 20, weigh_returns: true }
-  expect settled_return(peers, is_lagging: each(false, true), weighing) >= 570 * 600
-  expect settled_return(peers, is_lagging: false, Settings { first_offer: 20 }) == 4 * 600
+  peers = List.filled(4, Peer { asks: 1, gives: 150, is_matching: true }) + free_riders(10)
+  settings = Settings { first_offer: 20, weigh_returns: true }
+  var weighing = Swarm.new(peers, is_lagging: each(false, true), settings)
+  var plain = Swarm.new(peers, is_lagging: false, Settings { first_offer: 20 })
+  expect weighing.mean_return(capacity: 1000, first: 401, last: 1000) >= 570
+  expect plain.mean_return(capacity: 1000, first: 401, last: 1000) == 4
 }
 
 test "a lone peer that matches any offer gets nearly all of the capacity" {
   settings = Settings { first_offer: 10, weigh_returns: true }
   peers: List<Peer> = [Peer { asks: 1, gives: Int.max_value(), is_matching: true }]
-  var swarm = Swarm.new(peers, is_lagging: false, settings)
-  _ = swarm.run(1500, capacity: 1000)
-  expect swarm.run(1500, capacity: 1000) >= 950 * 1500
+  expect Swarm.new(peers, is_lagging: false, settings).mean_return(capacity: 1000) >= 950
 }
 
 test "a trickle doesn't hide what a peer asks, if returns are weighed" {
   peers: List<Peer> = [Peer { asks: 100, gives: 500, trickle: 1 }]
-  weighing = Settings { first_offer: 150, weigh_returns: true }
-  expect settled_return(peers, is_lagging: false, weighing) >= 470 * 600
-  expect settled_return(peers, is_lagging: false, Settings { first_offer: 150 }) == 600
+  settings = Settings { first_offer: 150, weigh_returns: true }
+  var weighing = Swarm.new(peers, is_lagging: false, settings)
+  var plain = Swarm.new(peers, is_lagging: false, Settings { first_offer: 150 })
+  expect weighing.mean_return(capacity: 1000, first: 401, last: 1000) >= 470
+  expect plain.mean_return(capacity: 1000, first: 401, last: 1000) == 1
 }
 
 // This shares no rule with the package. It draws the peers' limits, and only asks that most of what
