@@ -1,4 +1,6 @@
-import ./tests/helpers { nothing, play, record_of, run, shown, with_gifts, with_peers }
+import sim
+import tasks
+import ./tests/helpers { defaults, nothing, play, record_of, run, shown, with_gifts, with_peers }
 
 fn ann_gives_30(offer: Offer<Text>) -> Units {
   if offer.peer == "ann" { 30 } else { 0 }
@@ -76,6 +78,31 @@ test "a refused report changes nothing" {
   expect slots == before
 }
 
+test "a negative capacity or amount panics" {
+  (capacity, given, received) = each((-1, 0, 0), (100, -1, 0), (100, 0, -1))
+  sim.allow_panics(1)
+  expect tasks.isolated(() => {
+    var slots = with_peers(["ann"])
+    _ = slots.next_round(capacity)
+    slots.report("ann", given, received) catch _ {}
+  }) fails tasks.StopReport { .. }
+}
+
+test "a setting that's out of range panics" {
+  (first_offer, min_offer, trial_percent) = each((0, 1, 20), (10, 11, 20), (10, 1, 0), (10, 1, 101))
+  sim.allow_panics(1)
+  expect tasks.isolated(() => {
+    _ = with_peers([], Settings { first_offer, min_offer, trial_percent })
+  }) fails tasks.StopReport { .. }
+}
+
+test "each failure says what went wrong" {
+  expect "{ReportError.unknown_peer}" == "the peer has never joined"
+  expect "{ReportError.total_too_large}" == "the peer's total for this round doesn't fit in an Int"
+  expect "{SuspendError.unknown_peer}" == "the peer has never joined"
+  expect "{SuspendError.on_trial}" == "the peer is owed more rounds of its trial"
+}
+
 test "a peer that leaves gets no offer, and comes back to its record" {
   var slots = with_gifts([("ann", 30)])
   _ = run(edit slots, 3, 100, ann_gives_30)
@@ -115,6 +142,17 @@ test "the last answer is the latest offer for which the peer gave something" {
   slots.report("ann", given: 0, received: 200)
   _ = play(edit slots, 0, nothing)
   expect slots.record("ann")?.last_answer == Answer { price: 4, worth: 200 }
+}
+
+test "an answer to a trial below min_offer sets the last price, and cuts the level to min_offer" {
+  var slots = with_peers(["ann"], Settings { ..defaults, min_offer: 5, trial_rounds: 1 })
+  expect play(edit slots, 3, ann_gives_30) == "ann=3?"
+
+  // From here on, nothing is given or received.
+  for offers in ["ann=5", "ann=5", "ann=10"] {
+    expect shown(slots.next_round(100)) == offers
+    expect record_of(slots, "ann").last_answer == Answer { price: 3, worth: 30 }
+  }
 }
 
 test "a stranger that leaves gets no record" {
@@ -303,6 +341,17 @@ test "nobody gives way to a peer that only ties, or has never answered" {
 
 test "nobody gives way if the trial has enough without that" {
   expect after_ann_stops(400, [("bo", 80), ("cy", 40)], [120]) == ["bo=40 cy=40 ann=40?"]
+}
+
+test "a gift can lift a last rate, so that a partner gives way to a peer that answered with 1" {
+  settings = Settings { first_offer: 40, min_offer: 40, trial_rounds: 1, memory_rounds: 2 }
+  var slots = with_peers(["ann", "eve"], settings)
+  expect play(edit slots, 0, nothing) == ""
+  slots.report("ann", given: 0, received: 100)
+  slots.report("eve", given: 0, received: 1000)
+  expect play(edit slots, 50, offer => if offer.peer == "eve" { 1 } else { 0 }) == "eve=40 ann=10?"
+  expect run(edit slots, 2, 50, nothing) == ["eve=40 ann=10?", "eve=40?"]
+  expect record_of(slots, "eve").last_answer == Answer { price: 40, worth: 501 }
 }
 
 // Ann has answered 50 with 500, and then asks 100. Each of the others has answered a trial at

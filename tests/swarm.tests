@@ -16,6 +16,8 @@ data Peer {
   low_offer_percent: Int = 100,
   // It pays all that it owes in each round whose number is a multiple of this.
   batch_rounds: Int = 1,
+  // It gives 1 in each round whose number is a multiple of this, whether or not it has an offer.
+  trickle_rounds: Int? = none,
   owed: Units = 0,
   last_given: Int = 0,
   total_given: Int = 0,
@@ -66,6 +68,7 @@ fn Swarm.run(edit self, rounds: Int, capacity: Units) -> Int {
       seen = if @is_lagging { peer.last_given } else { given }
       is_lost = seen >= peer.asks and @rng.below(100) < @loss_percent
       if not is_lost { peer.owed += peer.reply_to(seen) }
+      if peer.trickle_rounds is some(period) and @round % period == 0 { peer.owed += 1 }
       received = if @round % peer.batch_rounds == 0 { replace(edit peer.owed, 0) } else { 0 }
       @slots.report(id, given, received)
       peer.last_given = given
@@ -383,4 +386,43 @@ test "weighing returns doesn't overpay a peer that gives a fixed amount" {
   _ = swarm.run(300, capacity: 1000)
   expect swarm.run(1000, capacity: 1000) >= 50 * 1000 * 90 / 100
   expect swarm.peers[0].total_given <= asks * 1000 * 112 / 100
+}
+
+test "one small first trial loses a trickling peer for good, though first_offer covers its price" {
+  peers: List<Peer> = [Peer { asks: 100, gives: 500, trickle: 1 }]
+  settings = Settings { first_offer: 200, weigh_returns: true }
+  expect Swarm.new(peers, is_lagging: false, settings).mean_return(capacity: 1000) >= 470
+
+  var swarm =
+    Swarm.new(peers, is_lagging: false, Settings { ..settings, first_offer: each(200, 1_000_000) })
+  _ = swarm.run(1, capacity: 50)
+  expect swarm.mean_return(capacity: 1000) == 1
+}
+
+test "a peer that gives a little now and then collects idle capacity, even if returns are weighed" {
+  trickler = Peer { asks: 1, gives: 0, trickle_rounds: 5 }
+  peers = [trickler, Peer { asks: 10, gives: 1000 }] + free_riders(3)
+  var swarm =
+    Swarm.new(peers, is_lagging: false, Settings { ..defaults, weigh_returns: each(false, true) })
+  _ = swarm.run(1500, capacity: 1000)
+  _ = swarm.run(1500, capacity: 1000)
+  expect 240 * 1500 <= swarm.peers[0].total_given <= 255 * 1500
+}
+
+test "a peer that reacts late needs steady_rounds above its lag" {
+  (steady_rounds, mean) = each((1, 286.0), (2, 930.0))
+  settings = Settings { ..defaults, steady_rounds, weigh_returns: each(false, true) }
+  var swarm = Swarm.new([ann] + free_riders(4), is_lagging: true, settings)
+  expect swarm.mean_return(capacity: 1000) == mean
+}
+
+test "a peer that reacts late needs trial_rounds above its lag to be won back" {
+  (trial_rounds, mean) = each((1, 200.0), (2, 932.0))
+  settings = Settings { ..defaults, trial_rounds, weigh_returns: each(false, true) }
+  var swarm = Swarm.new([ann] + free_riders(4), is_lagging: true, settings)
+  _ = swarm.run(99, capacity: 100)
+  swarm.peers[0].gives = 0
+  _ = swarm.run(60, capacity: 100)
+  swarm.peers[0].gives = 1000
+  expect swarm.mean_return(capacity: 100) == mean
 }
