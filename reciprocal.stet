@@ -274,7 +274,7 @@ pub fn Slots.next_round(edit self, capacity: Units) -> List<Offer<Id>> {
     return offers
   }
 
-  @serve_the_rest(trial, edit offers, saved, capacity)
+  @serve_trial_and_later_partners(trial, edit offers, saved, capacity)
   prove @counts_trial(newcomer, closed)
   proof same_history_same_choice(self, started, partners, capacity - saved, old @trial?.peer)
   proof top_ups_need_weighing(self, offers)

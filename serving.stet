@@ -28,18 +28,7 @@ fn Slots.serve_partners(edit self, budget: Units) -> List<Offer<Id>> {
   claim @is_trial_a_step_up == old @is_trial_a_step_up
   claim @only_adds(result, old self) and @counts_trial(none, old self)
   claim result.sum(offer => offer.amount) <= budget
-  claim result.all_distinct(offer => offer.peer) and @is_ranked(result)
-  claim @tops_up_in_order(result, budget)
-  claim every offer in result {
-    not offer.is_trial and @is_fair_price(offer) and not @is_on_trial(offer.peer)
-  }
-
-  claim every peer, record in @records {
-    if record.is_waiting() and record.expected_return() > 0 and not @is_on_trial(peer) {
-      record.asking_level() > budget - result.sum(offer => offer.amount)
-        and record.asking_level() + @spent_on_rivals(record, result) > budget
-    }
-  }
+  claim @fills_budget(result, budget)
 
   var offers = List<Offer<Id>>()
   accepted = accept_best(@open_bids(), budget)
@@ -188,134 +177,200 @@ fn Slots.finish_top_up(edit self, edit offers: List<Offer<Id>>, capacity: Units)
   offers.push(Offer { ..last, amount: record.offer, top_up: record.offer - record.asking_level() })
 }
 
-// Completes a round's offers, which start as those of the partners that were chosen first.
-fn Slots.serve_the_rest(
+// Completes the offers of a round that has a trial. They start as those of the first partners.
+fn Slots.serve_trial_and_later_partners(
   edit self,
   trial: Trial<Id>,
   edit offers: List<Offer<Id>>,
   saved: Positive,
   capacity: Units,
 ) {
-  proved require saved == @share_of(capacity)
-    and offers.sum(offer => offer.amount) <= capacity - saved
-  proved require @trial == trial and @holds(offers) and @is_ranked(offers)
-  proved require every offer in offers {
-    not offer.is_trial and @is_fair_price(offer) and not @is_on_trial(offer.peer)
-  }
-
-  proved require every peer, record in @records {
-    if record.is_waiting() and record.expected_return() > 0 and not @is_on_trial(peer) {
-      record.asking_level() + @spent_on_rivals(record, offers) > capacity - saved
-    }
-  }
+  proved require @trial == trial and saved == @share_of(capacity)
+  proved require offers.sum(offer => offer.amount) <= capacity - saved
+  proved require @holds_first_partners(offers, capacity - saved)
 
   claim @settings == old @settings and @is_trial_a_step_up == old @is_trial_a_step_up
   claim @has_same_history(old self) and @counts_trial(none, old self)
-  claim @holds(offers) and offers.sum(offer => offer.amount) <= capacity
-  claim @tops_up_the_rest(old offers, offers, capacity)
-  claim offers.count(offer => offer.is_trial) == 1 and @owes(trial.peer, trial.rounds_left - 1)
-  claim offers.any(offer => offer.is_trial and offer.peer == trial.peer)
-  claim every offer in offers {
-    if offer.is_trial {
-      offer.peer == trial.peer
-        and offer.top_up == 0
-        and @is_trial_price(offer, old offers, capacity)
-        and @displaces_fairly(offer, old offers, capacity)
-        and @leaves_out_fairly(offer, offers, capacity)
-    } else {
-      @is_fair_price(offer)
-    }
-  }
+  claim @owes(trial.peer, trial.rounds_left - 1)
+  claim @is_full_round_with_trial(offers, trial.peer, old offers, capacity)
 
-  claim every _, record in @records {
-    if record.is_waiting() and record.expected_return() > 0 {
-      record.asking_level() > capacity - offers.sum(offer => offer.amount)
-    }
-  }
-
-  spec started = self
   spec partners = offers
-  room = capacity - offers.sum(offer => offer.amount)
-  may_use_spare = @is_trial_a_step_up or @records[trial.peer].is_in_full_turn()
-  limit = @make_way(trial.peer, edit offers, room) else if may_use_spare { room } else { saved }
-  spec kept = offers
-  spec cleared = self
-  prove offers.count(offer => offer.is_trial) == 0
-  prove offers.sum(offer => offer.amount) + limit <= capacity
-  left = capacity - offers.sum(offer => offer.amount)
-  trial_offer = @serve_trial(trial, limit)
-  budget = left - trial_offer.amount
-  offers.push(trial_offer)
-  spec tried = offers[kept.size]
-  prove @holds(offers) and offers.sum(offer => offer.amount) + budget == capacity
-  prove every offer in offers { offer.is_trial or @is_fair_price(offer) }
-  prove @has_same_history(cleared)
-  prove started.is_trial_price(tried, partners, capacity)
-  prove every peer, record in cleared.records {
-    record.offer == started.records[peer].offer
-      or (tried.amount > room and started.outbids(tried, started.records[peer]))
-  }
+  @serve_trial(trial, edit offers, saved, capacity)
 
   // What the trial doesn't need may be enough for more partners.
-  more = @serve_partners(budget)
-  prove @has_same_history(cleared) and @counts_trial(none, cleared)
-  prove @has_same_history(started) and @counts_trial(none, started)
-  prove @holds(offers + more)
-  prove every offer in offers + more { offer.is_trial or @is_fair_price(offer) }
-  prove every offer in offers + more { not offer.is_trial or offer == tried }
-  proof same_history_same_turn(self, started, tried)
-  prove @is_trial_price(tried, partners, capacity) by {
-    same_history_same_rates(self, started, partners)
-  }
-
-  prove @displaces_fairly(tried, partners, capacity) by {
-    prove every offer in partners {
-      @has_made(offer)
-        or (tried.amount > room and started.outbids(tried, started.records[offer.peer]))
-    }
-  }
-
-  prove @leaves_out_fairly(tried, offers + more, capacity) by {
-    same_history_same_rates(self, started, kept)
-    prove every peer, record in @records {
-      if record.is_waiting() { cleared.records[peer].is_waiting() and peer != trial.peer }
-    }
-
-    prove every peer, record in @records {
-      if record.is_waiting() and record.expected_return() > 0 {
-        record.asking_level() + @spent_on_rivals(record, more)
-          > capacity - kept.sum(offer => offer.amount) - tried.amount
-      }
-    }
-
-    prove every peer, record in @records {
-      if record.is_waiting() and record.expected_return() > 0 {
-        record.asking_level() + @spent_on_rivals(record, kept) > capacity - saved
-          or (@outbids(tried, record)
-            and @spent_on_rivals(record, kept) == kept.sum(offer => offer.amount))
-      }
-    }
-
-    rivals_add_up(self, kept, tried, more, capacity)
-  }
-
-  offers += more
+  spec before = self
+  later = @serve_partners(capacity - offers.sum(offer => offer.amount))
+  proof later_partners_complete_the_round(
+    self, before, offers, later, trial.peer, partners, capacity,
+  )
+  offers += later
 }
 
-fn Slots.serve_trial(edit self, trial: Trial<Id>, limit: Positive) -> Offer<Id> {
-  proved require @trial == trial
+// Adds the trial's offer to those of the first partners, less any that give way to it.
+fn Slots.serve_trial(
+  edit self,
+  trial: Trial<Id>,
+  edit offers: List<Offer<Id>>,
+  saved: Positive,
+  capacity: Units,
+) {
+  proved require @trial == trial and saved == @share_of(capacity)
+  proved require offers.sum(offer => offer.amount) <= capacity - saved
+  proved require @holds_first_partners(offers, capacity - saved)
+
+  claim @settings == old @settings and @is_trial_a_step_up == old @is_trial_a_step_up
+  claim @has_same_history(old self) and @counts_trial(none, old self)
+  claim @owes(trial.peer, trial.rounds_left - 1)
+  claim offers.sum(offer => offer.amount) <= capacity
+  claim @ends_with_fair_trial(offers, trial.peer, old offers, capacity)
+
+  room = capacity - offers.sum(offer => offer.amount)
+
+  // If partners give way, the peer gets just what it needs, since any more would be at their cost.
+  need = @make_way(trial.peer, edit offers, room)
+  amount = need else @usual_trial_amount(trial.peer, saved, room)
+  spec kept = offers
+  offers.push(@offer_trial(trial, amount))
+
+  // The trial's offer is fair to the records as they were, and none of their estimates has changed.
+  spec trial_offer = offers[kept.size]
+  prove offers[..offers.size - 1] == kept and @holds(offers)
+  prove (old self).is_trial_price(trial_offer, old offers, capacity)
+  proof same_history_same_turn(self, old self, trial_offer)
+  proof same_history_same_rates(self, old self, old offers)
+  proof same_history_same_rates(self, old self, kept)
+  prove @displaces_fairly(trial_offer, old offers, capacity)
+  prove @leaves_out_fairly_so_far(trial_offer, kept, capacity)
+}
+
+// What a trial is offered if nobody gives way: its peer's asking level, up to the saved share. A
+// step up or a full turn may also use the rest of the room that the first partners left.
+fn Slots.usual_trial_amount(self, peer: Id, saved: Positive, room: Positive) -> Positive {
+  proved require @records.has(peer)
+
+  record = @records[peer]
+  may_use_room = @is_trial_a_step_up or record.is_in_full_turn()
+  min(record.asking_level(), if may_use_room { room } else { saved })
+}
+
+// Records the trial's offer, which uses up one round of its term.
+fn Slots.offer_trial(edit self, trial: Trial<Id>, amount: Positive) -> Offer<Id> {
+  proved require @trial == trial and amount <= @records[trial.peer].asking_level()
 
   claim result.peer == trial.peer and result.is_trial and result.top_up == 0 and @has_made(result)
-  claim result.amount == min(@records[trial.peer].asking_level(), limit)
+  claim result.amount == amount
   claim @owes(trial.peer, trial.rounds_left - 1) and @counts_trial(none, old self)
   claim @keeps_all_but(old self, trial.peer)
   claim @records[trial.peer].has_same_history((old @records)[trial.peer])
 
   Trial { peer, rounds_left } = trial
   @trial = if rounds_left > 1 { Trial { peer, rounds_left: rounds_left - 1 } } else { none }
-  edit record = @records[peer]
-  record.offer = min(record.asking_level(), limit)
-  Offer { peer, amount: record.offer, is_trial: true }
+  @records[peer].offer = amount
+  Offer { peer, amount, is_trial: true }
+}
+
+// Whether these partners fit in the budget and are topped up best first, and no peer with a return
+// that's still waiting would fit beside its rivals, or in what's left.
+spec fn Slots.fills_budget(self, partners: [Offer<Id>], budget: Int) -> Bool {
+  partners.sum(offer => offer.amount) <= budget
+    and partners.all_distinct(offer => offer.peer)
+    and @is_ranked(partners)
+    and @tops_up_in_order(partners, budget)
+    and (every offer in partners {
+      not offer.is_trial and @is_fair_price(offer) and not @is_on_trial(offer.peer)
+    })
+    and every peer, record in @records {
+      if record.is_waiting() and record.expected_return() > 0 and not @is_on_trial(peer) {
+        record.asking_level() > budget - partners.sum(offer => offer.amount)
+          and record.asking_level() + @spent_on_rivals(record, partners) > budget
+      }
+    }
+}
+
+// Whether the records hold just these offers, to the best partners that fit in the budget.
+spec fn Slots.holds_first_partners(self, partners: [Offer<Id>], budget: Int) -> Bool {
+  @holds(partners)
+    and @is_ranked(partners)
+    and (every offer in partners {
+      not offer.is_trial and @is_fair_price(offer) and not @is_on_trial(offer.peer)
+    })
+    and every peer, record in @records {
+      if record.is_waiting() and record.expected_return() > 0 and not @is_on_trial(peer) {
+        record.asking_level() + @spent_on_rivals(record, partners) > budget
+      }
+    }
+}
+
+// Whether the records hold just these offers, which are those of the first partners that didn't
+// give way, and then the trial that this peer is due.
+spec fn Slots.ends_with_fair_trial(
+  self,
+  offers: [Offer<Id>],
+  peer: Id,
+  partners: [Offer<Id>],
+  capacity: Int,
+) -> Bool {
+  trial = offers.last() else return false
+  kept = offers[..offers.size - 1]
+  @holds(offers)
+    and offers.sum(offer => offer.amount) <= capacity
+    and kept.is_prefix_of(partners)
+    and (every offer in kept { not offer.is_trial and @is_fair_price(offer) })
+    and trial.is_trial
+    and trial.peer == peer
+    and trial.top_up == 0
+    and @is_trial_price(trial, partners, capacity)
+    and @displaces_fairly(trial, partners, capacity)
+    and @leaves_out_fairly_so_far(trial, kept, capacity)
+}
+
+// Whether the records hold just these offers, which include the one trial that this peer is due,
+// and leave nothing idle that another partner could use. `partners` are those chosen first.
+spec fn Slots.is_full_round_with_trial(
+  self,
+  offers: [Offer<Id>],
+  peer: Id,
+  partners: [Offer<Id>],
+  capacity: Int,
+) -> Bool {
+  @holds(offers)
+    and offers.sum(offer => offer.amount) <= capacity
+    and @tops_up_the_rest(partners, offers, capacity)
+    and offers.count(offer => offer.is_trial) == 1
+    and offers.any(offer => offer.is_trial and offer.peer == peer)
+    and (every offer in offers {
+      if offer.is_trial {
+        offer.peer == peer
+          and offer.top_up == 0
+          and @is_trial_price(offer, partners, capacity)
+          and @displaces_fairly(offer, partners, capacity)
+          and @leaves_out_fairly(offer, offers, capacity)
+      } else {
+        @is_fair_price(offer)
+      }
+    })
+    and every _, record in @records {
+      if record.is_waiting() and record.expected_return() > 0 {
+        record.asking_level() > capacity - offers.sum(offer => offer.amount)
+      }
+    }
+}
+
+// Whether each peer with a return that has no offer doesn't fit beside the saved share and its
+// rivals among the kept partners, or else is outbid by the trial and no better than any of them.
+spec fn Slots.leaves_out_fairly_so_far(
+  self,
+  trial: Offer<Id>,
+  kept: [Offer<Id>],
+  capacity: Int,
+) -> Bool {
+  every _, record in @records {
+    if record.is_waiting() and record.expected_return() > 0 {
+      spent = @spent_on_rivals(record, kept)
+      record.asking_level() + spent > capacity - @share_of(capacity)
+        or (@outbids(trial, record) and spent == kept.sum(offer => offer.amount))
+    }
+  }
 }
 
 // Whether the same peers are known, with the same estimates and waits.

@@ -55,26 +55,64 @@ proof fn same_history_same_turn<Id: Key + Copy + Owned>(
   }
 }
 
+// Partners that are added after the trial take nothing from it, and use up what it left.
+proof fn later_partners_complete_the_round<Id: Key + Copy + Owned>(
+  now: Slots<Id>,
+  before: Slots<Id>,
+  offers: [Offer<Id>],
+  later: [Offer<Id>],
+  on_trial: Id,
+  partners: [Offer<Id>],
+  capacity: Int,
+) {
+  require before.ends_with_fair_trial(offers, on_trial, partners, capacity)
+  require now.settings == before.settings, now.is_trial_a_step_up == before.is_trial_a_step_up
+  require now.only_adds(later, before), now.counts_trial(none, before)
+  require now.trial is none or now.is_on_trial(on_trial)
+  require now.fills_budget(later, capacity - offers.sum(offer => offer.amount))
+
+  claim now.is_full_round_with_trial(offers + later, on_trial, partners, capacity)
+
+  kept = offers[..offers.size - 1]
+  trial_offer = offers[offers.size - 1]
+  prove offers == kept + [trial_offer]
+  prove now.has_same_history(before)
+  prove now.holds(offers + later)
+  prove kept.count(offer => offer.is_trial) == 0 and later.count(offer => offer.is_trial) == 0
+  prove (offers + later).count(offer => offer.is_trial) == 1
+  prove every offer in offers + later { offer.is_trial or now.is_fair_price(offer) }
+  prove every offer in offers + later { not offer.is_trial or offer == trial_offer }
+  same_history_same_turn(now, before, trial_offer)
+  same_history_same_rates(now, before, partners)
+  same_history_same_rates(now, before, kept)
+  prove now.is_trial_price(trial_offer, partners, capacity)
+  prove now.displaces_fairly(trial_offer, partners, capacity)
+  prove every peer, record in now.records {
+    if record.is_waiting() { before.records[peer].is_waiting() and peer != on_trial }
+  }
+
+  prove now.leaves_out_fairly_so_far(trial_offer, kept, capacity)
+  rivals_add_up(now, kept, trial_offer, later, capacity)
+  prove now.leaves_out_fairly(trial_offer, offers + later, capacity)
+}
+
 // A peer's rivals are those among the partners that kept their offers, and among those added later.
 proof fn rivals_add_up<Id: Key + Copy + Owned>(
   slots: Slots<Id>,
   kept: [Offer<Id>],
-  tried: Offer<Id>,
-  more: [Offer<Id>],
+  trial_offer: Offer<Id>,
+  later: [Offer<Id>],
   capacity: Int,
 ) {
+  require slots.leaves_out_fairly_so_far(trial_offer, kept, capacity)
   require every _, record in slots.records {
     if record.is_waiting() and record.expected_return() > 0 {
-      record.asking_level() + slots.spent_on_rivals(record, more)
-          > capacity - kept.sum(offer => offer.amount) - tried.amount
-        and (record.asking_level() + slots.spent_on_rivals(record, kept)
-            > capacity - slots.share_of(capacity)
-          or (slots.outbids(tried, record)
-            and slots.spent_on_rivals(record, kept) == kept.sum(offer => offer.amount)))
+      record.asking_level() + slots.spent_on_rivals(record, later)
+        > capacity - kept.sum(offer => offer.amount) - trial_offer.amount
     }
   }
 
-  claim slots.leaves_out_fairly(tried, kept + [tried] + more, capacity)
+  claim slots.leaves_out_fairly(trial_offer, kept + [trial_offer] + later, capacity)
 }
 
 // The partners that give way all count toward what could be freed.
