@@ -3,10 +3,12 @@
 //
 // Call `join` and `leave` as peers come and go, `next_round` to get a round's offers, and `report`
 // to say what was given and received in it. Call `suspend` to stop serving a peer for a while.
+//
+// The steps of a round are in serving.stet, and the terms that claims use are in definitions.stet.
 
 pub module
 
-part serving, giving_way, proofs/rounds
+part serving, giving_way, definitions, proofs/rounds
 
 import ./fill { Award, Bid, accept_best, cost_of_rivals }
 import ./record as records
@@ -279,229 +281,4 @@ pub fn Slots.next_round(edit self, capacity: Units) -> List<Offer<Id>> {
   proof same_history_same_choice(self, started, partners, capacity - saved, old @trial?.peer)
   proof top_ups_need_weighing(self, offers)
   offers
-}
-
-// The claims above are written in terms of these definitions, which are never compiled.
-
-// Whether the settings are as they were, and so is every record but this peer's.
-spec fn Slots.keeps_all_but(self, before: Slots<Id>, peer: Id) -> Bool {
-  @settings == before.settings
-    and @is_trial_a_step_up == before.is_trial_a_step_up
-    and every other: Id {
-      other == peer or identical(@record(other), before.record(other))
-    }
-}
-
-spec fn Slots.is_available(self, peer: Id) -> Bool {
-  @record(peer) is some(record) and record.is_available()
-}
-
-spec fn Slots.has_made(self, offer: Offer<Id>) -> Bool {
-  @record(offer.peer) is some(record) and record.offer == offer.amount
-}
-
-// Whether an offer is the asking level of a peer that gives something back, plus a top-up that
-// doesn't pass its target.
-spec fn Slots.is_fair_price(self, offer: Offer<Id>) -> Bool {
-  @record(offer.peer) is some(record)
-    and record.expected_return() > 0
-    and offer.asked() == record.asking_level()
-    and offer.amount <= record.target()
-}
-
-spec fn Offer.asked(self) -> Int { @amount - @top_up }
-
-spec fn Slots.meets_target(self, offer: Offer<Id>) -> Bool {
-  @record(offer.peer) is some(record) and offer.amount == record.target()
-}
-
-// Whether each of these partners has its target, or else is the last and has all that was left.
-spec fn Slots.tops_up_in_order(self, partners: [Offer<Id>], budget: Int) -> Bool {
-  every at, offer in partners {
-    @meets_target(offer)
-      or (at == partners.size - 1 and partners.sum(each => each.amount) == budget)
-  }
-}
-
-spec fn Slots.share_of(self, capacity: Int) -> Int {
-  (capacity * @settings.trial_percent + 99) / 100
-}
-
-spec fn Slots.return_of(self, peer: Id) -> Int { @record(peer)?.expected_return() else 0 }
-
-// Whether a round's offers are right, if these partners were chosen first. on_trial is the peer
-// whose trial was already under way, if any.
-spec fn Slots.follows_choice(
-  self,
-  partners: [Offer<Id>],
-  offers: [Offer<Id>],
-  capacity: Int,
-  on_trial: Id?,
-) -> Bool {
-  room = capacity - partners.sum(offer => offer.amount)
-  @is_best_choice(partners, capacity - @share_of(capacity), on_trial)
-    and @tops_up_the_rest(partners, offers, capacity)
-    and (offers.any(offer => offer.is_trial) or @tops_up_from(room, partners, offers))
-    and every offer in offers {
-      if offer.is_trial {
-        @is_trial_price(offer, partners, capacity)
-          and @displaces_fairly(offer, partners, capacity)
-          and if on_trial is none {
-            @is_next_in_line(offer.peer, partners)
-              and @is_trial_a_step_up == @steps_up(offer.peer, room)
-          }
-      }
-    }
-}
-
-// Whether the offers go to just these partners, in the same order, and each is its peer's target,
-// or the first offer plus all of the room if that's less.
-spec fn Slots.tops_up_from(self, room: Int, partners: [Offer<Id>], offers: [Offer<Id>]) -> Bool {
-  offers.size == partners.size and every at, offer in offers {
-    offer.peer == partners[at].peer
-      and @record(offer.peer) is some(record)
-      and offer.amount == min(record.target(), partners[at].amount + room)
-  }
-}
-
-// Whether each partner that wasn't chosen first has its target, unless no capacity is left.
-spec fn Slots.tops_up_the_rest(
-  self,
-  partners: [Offer<Id>],
-  offers: [Offer<Id>],
-  capacity: Int,
-) -> Bool {
-  offers.sum(offer => offer.amount) == capacity or every offer in offers {
-    offer.is_trial or partners.has(offer) or @meets_target(offer)
-  }
-}
-
-// Whether each partner keeps its offer, unless they left too little for a trial that outbids it.
-spec fn Slots.displaces_fairly(
-  self,
-  trial: Offer<Id>,
-  partners: [Offer<Id>],
-  capacity: Int,
-) -> Bool {
-  is_short = trial.amount > capacity - partners.sum(offer => offer.amount)
-  every offer in partners {
-    @has_made(offer)
-      or (is_short and @record(offer.peer) is some(record) and @outbids(trial, record))
-  }
-}
-
-// Whether these partners fit in the budget and are topped up best first, and any other available
-// peer with a return, unless it's on trial, doesn't fit beside those that give back at least as
-// much per unit.
-spec fn Slots.is_best_choice(self, partners: [Offer<Id>], budget: Int, on_trial: Id?) -> Bool {
-  partners.sum(offer => offer.amount) <= budget
-    and partners.all_distinct(offer => offer.peer)
-    and @is_ranked(partners)
-    and @tops_up_in_order(partners, budget)
-    and (every offer in partners {
-      not offer.is_trial
-        and @is_available(offer.peer)
-        and @is_fair_price(offer)
-        and on_trial != offer.peer
-    })
-    and every peer, record in @records {
-      if record.is_available() and record.expected_return() > 0 and on_trial != peer {
-        partners.any(offer => offer.peer == peer)
-          or record.asking_level() + @spent_on_rivals(record, partners) > budget
-      }
-    }
-}
-
-// Whether a trial's amount is right, given the partners that were chosen before it.
-spec fn Slots.is_trial_price(self, offer: Offer<Id>, partners: [Offer<Id>], capacity: Int) -> Bool {
-  record = @record(offer.peer) else return false
-  room = capacity - partners.sum(each => each.amount)
-  if @need_to_make_way(record, partners, room) is some(need) {
-    offer.amount == need
-  } else if record.has_full_turn() or @is_trial_a_step_up {
-    offer.amount == min(record.asking_level(), room)
-  } else {
-    offer.amount == min(record.asking_level(), @share_of(capacity))
-  }
-}
-
-// What a peer on trial needs, if the room is too little and the partners below its last rate could
-// free enough.
-spec fn Slots.need_to_make_way(self, record: Record, partners: [Offer<Id>], room: Int) -> Int? {
-  answer = try record.last_answer
-  need = min(answer.price, record.asking_level())
-  is_due = record.has_full_turn() and room < need <= room + @spent_below(answer, partners)
-  if is_due { need } else { none }
-}
-
-// Whether a trial is in a full turn, and is offered just what it needs, and its peer has answered
-// at a better rate than this other peer's.
-spec fn Slots.outbids(self, trial: Offer<Id>, other: Record) -> Bool {
-  @record(trial.peer) is some(record)
-    and record.has_full_turn()
-    and record.last_answer is some(answer)
-    and trial.amount == min(answer.price, record.asking_level())
-    and other.expected_return() * answer.price < answer.worth * other.asking_level()
-}
-
-// Whether each peer with a return that's left out doesn't fit beside its rivals and what the trial
-// may keep from it. That's the saved share, or the trial's offer if the trial outbids it.
-spec fn Slots.leaves_out_fairly(
-  self,
-  trial: Offer<Id>,
-  offers: [Offer<Id>],
-  capacity: Int,
-) -> Bool {
-  every _, record in @records {
-    if record.is_waiting() and record.expected_return() > 0 {
-      spare = capacity - record.asking_level() - @spent_on_rivals(record, offers)
-      spare < @share_of(capacity) or (spare < trial.amount and @outbids(trial, record))
-    }
-  }
-}
-
-// Whether the room makes a first offer larger than any that the peer has had since it last gave.
-spec fn Slots.steps_up(self, peer: Id, room: Int) -> Bool {
-  @record(peer) is some(record) and min(record.asking_level(), room) > record.largest_unanswered
-}
-
-// The total offered to partners that give back at least as much per unit as this peer.
-spec fn Slots.spent_on_rivals(self, record: Record, offers: [Offer<Id>]) -> Int {
-  offers.sum(offer => {
-    is_counted = @is_rival(offer, record) and not offer.is_trial
-    if is_counted { offer.amount } else { 0 }
-  })
-}
-
-spec fn Slots.is_rival(self, offer: Offer<Id>, record: Record) -> Bool {
-  @return_of(offer.peer) * record.asking_level() >= record.expected_return() * offer.asked()
-}
-
-// The total offered to partners whose return per unit is strictly below an answer's rate.
-spec fn Slots.spent_below(self, answer: Answer, partners: [Offer<Id>]) -> Int {
-  partners.sum(offer => if @is_below(offer, answer) { offer.amount } else { 0 })
-}
-
-spec fn Slots.is_below(self, partner: Offer<Id>, answer: Answer) -> Bool {
-  @return_of(partner.peer) * answer.price < answer.worth * partner.asked()
-}
-
-// Whether a peer's trial has exactly this many rounds to come.
-spec fn Slots.owes(self, peer: Id, rounds: Int) -> Bool {
-  if @trial is some(trial) {
-    trial.peer == peer and trial.rounds_left == rounds
-  } else {
-    rounds == 0
-  }
-}
-
-// Whether this peer has waited longest of those that are available and aren't among the partners.
-spec fn Slots.is_next_in_line(self, peer: Id, partners: [Offer<Id>]) -> Bool {
-  @record(peer) is some(chosen)
-    and not partners.any(offer => offer.peer == peer)
-    and every other, record in @records {
-      not record.is_available()
-        or record.rounds_waited <= chosen.rounds_waited
-        or partners.any(offer => offer.peer == other)
-    }
 }

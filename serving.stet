@@ -268,176 +268,3 @@ fn Slots.offer_trial(edit self, trial: Trial<Id>, amount: Positive) -> Offer<Id>
   @records[peer].offer = amount
   Offer { peer, amount, is_trial: true }
 }
-
-// Whether these partners fit in the budget and are topped up best first, and no peer with a return
-// that's still waiting would fit beside its rivals, or in what's left.
-spec fn Slots.fills_budget(self, partners: [Offer<Id>], budget: Int) -> Bool {
-  partners.sum(offer => offer.amount) <= budget
-    and partners.all_distinct(offer => offer.peer)
-    and @is_ranked(partners)
-    and @tops_up_in_order(partners, budget)
-    and (every offer in partners {
-      not offer.is_trial and @is_fair_price(offer) and not @is_on_trial(offer.peer)
-    })
-    and every peer, record in @records {
-      if record.is_waiting() and record.expected_return() > 0 and not @is_on_trial(peer) {
-        record.asking_level() > budget - partners.sum(offer => offer.amount)
-          and record.asking_level() + @spent_on_rivals(record, partners) > budget
-      }
-    }
-}
-
-// Whether the records hold just these offers, to the best partners that fit in the budget.
-spec fn Slots.holds_first_partners(self, partners: [Offer<Id>], budget: Int) -> Bool {
-  @holds(partners)
-    and @is_ranked(partners)
-    and (every offer in partners {
-      not offer.is_trial and @is_fair_price(offer) and not @is_on_trial(offer.peer)
-    })
-    and every peer, record in @records {
-      if record.is_waiting() and record.expected_return() > 0 and not @is_on_trial(peer) {
-        record.asking_level() + @spent_on_rivals(record, partners) > budget
-      }
-    }
-}
-
-// Whether the records hold just these offers, which are those of the first partners that didn't
-// give way, and then the trial that this peer is due.
-spec fn Slots.ends_with_fair_trial(
-  self,
-  offers: [Offer<Id>],
-  peer: Id,
-  partners: [Offer<Id>],
-  capacity: Int,
-) -> Bool {
-  trial = offers.last() else return false
-  kept = offers[..offers.size - 1]
-  @holds(offers)
-    and offers.sum(offer => offer.amount) <= capacity
-    and kept.is_prefix_of(partners)
-    and (every offer in kept { not offer.is_trial and @is_fair_price(offer) })
-    and trial.is_trial
-    and trial.peer == peer
-    and trial.top_up == 0
-    and @is_trial_price(trial, partners, capacity)
-    and @displaces_fairly(trial, partners, capacity)
-    and @leaves_out_fairly_so_far(trial, kept, capacity)
-}
-
-// Whether the records hold just these offers, which include the one trial that this peer is due,
-// and leave nothing idle that another partner could use. `partners` are those chosen first.
-spec fn Slots.is_full_round_with_trial(
-  self,
-  offers: [Offer<Id>],
-  peer: Id,
-  partners: [Offer<Id>],
-  capacity: Int,
-) -> Bool {
-  @holds(offers)
-    and offers.sum(offer => offer.amount) <= capacity
-    and @tops_up_the_rest(partners, offers, capacity)
-    and offers.count(offer => offer.is_trial) == 1
-    and offers.any(offer => offer.is_trial and offer.peer == peer)
-    and (every offer in offers {
-      if offer.is_trial {
-        offer.peer == peer
-          and offer.top_up == 0
-          and @is_trial_price(offer, partners, capacity)
-          and @displaces_fairly(offer, partners, capacity)
-          and @leaves_out_fairly(offer, offers, capacity)
-      } else {
-        @is_fair_price(offer)
-      }
-    })
-    and every _, record in @records {
-      if record.is_waiting() and record.expected_return() > 0 {
-        record.asking_level() > capacity - offers.sum(offer => offer.amount)
-      }
-    }
-}
-
-// Whether each peer with a return that has no offer doesn't fit beside the saved share and its
-// rivals among the kept partners, or else is outbid by the trial and no better than any of them.
-spec fn Slots.leaves_out_fairly_so_far(
-  self,
-  trial: Offer<Id>,
-  kept: [Offer<Id>],
-  capacity: Int,
-) -> Bool {
-  every _, record in @records {
-    if record.is_waiting() and record.expected_return() > 0 {
-      spent = @spent_on_rivals(record, kept)
-      record.asking_level() + spent > capacity - @share_of(capacity)
-        or (@outbids(trial, record) and spent == kept.sum(offer => offer.amount))
-    }
-  }
-}
-
-// Whether the same peers are known, with the same estimates and waits.
-spec fn Slots.has_same_history(self, before: Slots<Id>) -> Bool {
-  every peer: Id {
-    if before.record(peer) is some(was) {
-      @record(peer) is some(now) and now.has_same_history(was)
-    } else {
-      @record(peer) is none
-    }
-  }
-}
-
-// Whether the records are as they were before, but for these offers to peers that were waiting.
-spec fn Slots.only_adds(self, offers: [Offer<Id>], before: Slots<Id>) -> Bool {
-  (every offer in offers {
-    @has_made(offer) and before.record(offer.peer) is some(was) and was.is_waiting()
-  })
-    and every peer: Id {
-      if before.record(peer) is some(was) {
-        @record(peer) is some(now)
-          and now.has_same_history(was)
-          and (now.offer == was.offer or offers.any(offer => offer.peer == peer))
-      } else {
-        @record(peer) is none
-      }
-    }
-}
-
-// Whether one more trial is counted for this peer, if there is one, and none for any other.
-spec fn Slots.counts_trial(self, chosen: Id?, before: Slots<Id>) -> Bool {
-  every peer, now in @records {
-    before.record(peer) is some(was)
-      and now.trials_since_answer == was.trials_since_answer + Int(chosen == peer)
-  }
-}
-
-spec fn Slots.is_open(self, bid: Bid<Id>) -> Bool {
-  @record(bid.peer) is some(record)
-    and record.is_waiting()
-    and not @is_on_trial(bid.peer)
-    and bid.expected_return == record.expected_return()
-    and bid.asking_level == record.asking_level()
-    and bid.target == record.target()
-}
-
-spec fn Slots.has_waited_longest(self, peer: Id) -> Bool {
-  @record(peer) is some(chosen) and every _, other in @records {
-    not other.is_waiting() or other.rounds_waited <= chosen.rounds_waited
-  }
-}
-
-// Whether these are all of the offers that the records hold.
-spec fn Slots.holds(self, offers: [Offer<Id>]) -> Bool {
-  offers.all_distinct(offer => offer.peer)
-    and (every offer in offers { @is_available(offer.peer) and @has_made(offer) })
-    and every peer, record in @records {
-      record.offer == 0 or offers.any(offer => offer.peer == peer)
-    }
-}
-
-// Whether the partners are in order of return per unit, best first.
-spec fn Slots.is_ranked(self, partners: [Offer<Id>]) -> Bool {
-  every i in 0..partners.size {
-    every j in i..partners.size {
-      @return_of(partners[i].peer) * partners[j].asked()
-        >= @return_of(partners[j].peer) * partners[i].asked()
-    }
-  }
-}
