@@ -43,8 +43,8 @@ spec fn Slots.follows_choice(
 ) -> Bool {
   room = capacity - partners.sum(offer => offer.amount)
   @is_best_choice(partners, capacity - @share_of(capacity), on_trial)
-    and @tops_up_the_rest(partners, offers, capacity)
-    and (offers.any(offer => offer.is_trial) or @tops_up_from(room, partners, offers))
+    and @later_partners_meet_targets(partners, offers, capacity)
+    and (offers.any(offer => offer.is_trial) or @spends_room_on_top_ups(room, partners, offers))
     and every offer in offers {
       if offer.is_trial {
         @is_trial_price(offer, partners, capacity)
@@ -75,7 +75,7 @@ spec fn Slots.is_best_choice(self, partners: [Offer<Id>], budget: Int, on_trial:
   partners.sum(offer => offer.amount) <= budget
     and partners.all_distinct(offer => offer.peer)
     and @is_ranked(partners)
-    and @tops_up_in_order(partners, budget)
+    and @only_last_is_short(partners, budget)
     and (every offer in partners {
       not offer.is_trial
         and @is_available(offer.peer)
@@ -135,7 +135,7 @@ spec fn Slots.meets_target(self, offer: Offer<Id>) -> Bool {
 }
 
 // Whether each of these partners has its target, or else is the last and has all that was left.
-spec fn Slots.tops_up_in_order(self, partners: [Offer<Id>], budget: Int) -> Bool {
+spec fn Slots.only_last_is_short(self, partners: [Offer<Id>], budget: Int) -> Bool {
   every at, offer in partners {
     @meets_target(offer)
       or (at == partners.size - 1 and partners.sum(each => each.amount) == budget)
@@ -144,7 +144,12 @@ spec fn Slots.tops_up_in_order(self, partners: [Offer<Id>], budget: Int) -> Bool
 
 // Whether the offers go to just these partners, in the same order, and each is its peer's target,
 // or the first offer plus all of the room if that's less.
-spec fn Slots.tops_up_from(self, room: Int, partners: [Offer<Id>], offers: [Offer<Id>]) -> Bool {
+spec fn Slots.spends_room_on_top_ups(
+  self,
+  room: Int,
+  partners: [Offer<Id>],
+  offers: [Offer<Id>],
+) -> Bool {
   offers.size == partners.size and every at, offer in offers {
     offer.peer == partners[at].peer
       and @record(offer.peer) is some(record)
@@ -153,7 +158,7 @@ spec fn Slots.tops_up_from(self, room: Int, partners: [Offer<Id>], offers: [Offe
 }
 
 // Whether each partner that wasn't chosen first has its target, unless no capacity is left.
-spec fn Slots.tops_up_the_rest(
+spec fn Slots.later_partners_meet_targets(
   self,
   partners: [Offer<Id>],
   offers: [Offer<Id>],
@@ -315,7 +320,7 @@ spec fn Slots.fills_budget(self, partners: [Offer<Id>], budget: Int) -> Bool {
   partners.sum(offer => offer.amount) <= budget
     and partners.all_distinct(offer => offer.peer)
     and @is_ranked(partners)
-    and @tops_up_in_order(partners, budget)
+    and @only_last_is_short(partners, budget)
     and (every offer in partners {
       not offer.is_trial and @is_fair_price(offer) and not @is_on_trial(offer.peer)
     })
@@ -392,7 +397,7 @@ spec fn Slots.is_full_round_with_trial(
 ) -> Bool {
   @holds(offers)
     and offers.sum(offer => offer.amount) <= capacity
-    and @tops_up_the_rest(partners, offers, capacity)
+    and @later_partners_meet_targets(partners, offers, capacity)
     and offers.count(offer => offer.is_trial) == 1
     and offers.any(offer => offer.is_trial and offer.peer == peer)
     and (every offer in offers {

@@ -160,57 +160,24 @@ pub fn Slots.report(edit self, peer: Id, given: Units, received: Units) fails Re
 // Ends the round, learns from its reports, and returns the next round's offers. With no capacity
 // there are none, and a trial that's under way is paused.
 pub fn Slots.next_round(edit self, capacity: Units) -> List<Offer<Id>> {
-  // The offers fit in the capacity, go to connected peers that aren't sitting out, and are the ones
-  // in the records.
-  claim result.sum(offer => offer.amount) <= capacity
+  // Learning. Every record is kept, and has learned from the round that ended.
+  claim @settings == old @settings
+  claim every peer: Id {
+    if (old self).record(peer) is some(before) {
+      @record(peer) is some(after) and after.has_learned(before, @settings)
+    } else {
+      @record(peer) is none
+    }
+  }
+
+  // Offers. They go to connected peers that aren't sitting out, and are the ones in the records.
   claim result.all_distinct(offer => offer.peer)
   claim every offer in result { @is_available(offer.peer) and @has_made(offer) }
   claim every peer, record in @records {
     record.offer == 0 or result.any(offer => offer.peer == peer)
   }
 
-  // A peer that gives nothing back can only get the one trial slot.
-  claim result.count(offer => offer.is_trial) <= 1
-  claim every offer in result { offer.is_trial or @is_fair_price(offer) }
-
-  // Only a partner is topped up, and only if returns are weighed. No top-up takes any of the saved
-  // share that the trial's peer asks for.
-  claim every offer in result { offer.top_up == 0 or @settings.weigh_returns }
-  claim every offer in result {
-    if offer.is_trial {
-      offer.top_up == 0
-        and @record(offer.peer) is some(record)
-        and min(record.asking_level(), @share_of(capacity)) <= offer.amount <= record.asking_level()
-    }
-  }
-
-  // No capacity is left idle that a peer who gives back would accept.
-  claim every _, record in @records {
-    if record.is_waiting() and record.expected_return() > 0 {
-      record.asking_level() > capacity - result.sum(offer => offer.amount)
-    }
-  }
-
-  // Nor is such a peer left out unless it doesn't fit beside the trial's share and the partners
-  // that give back at least as much per unit. It only has to fit beside more than the share if the
-  // trial's peer needs that, and has answered at a better rate. (With no trial, none is left out.)
-  claim every offer in result {
-    if offer.is_trial { @leaves_out_fairly(offer, result, capacity) }
-  }
-
-  // In a round with no trial, no capacity is idle while a partner is short of its target.
-  claim result.any(offer => offer.is_trial)
-    or result.sum(offer => offer.amount) == capacity
-    or every offer in result { @meets_target(offer) }
-
-  // A trial gets each round that it's owed.
-  claim if capacity == 0 { @trial == old @trial }
-  claim if capacity > 0 and old @trial is some(trial) {
-    result.any(offer => offer.is_trial and offer.peer == trial.peer)
-      and @owes(trial.peer, trial.rounds_left - 1)
-  }
-
-  // The round follows from one choice of partners, made before any of them gives way. That settles
+  // The round is built on one choice of partners, made before any of them gives way. That settles
   // who begins a trial, what it's offered, and who may lose an offer to it.
   claim if capacity > 0 {
     any partners: List<Offer<Id>> {
@@ -218,7 +185,41 @@ pub fn Slots.next_round(edit self, capacity: Units) -> List<Offer<Id>> {
     }
   }
 
-  claim if old @trial is not none { @is_trial_a_step_up == old @is_trial_a_step_up }
+  // Capacity. The offers fit in it, and none is left idle that a peer who gives back would accept.
+  claim result.sum(offer => offer.amount) <= capacity
+  claim every _, record in @records {
+    if record.is_waiting() and record.expected_return() > 0 {
+      record.asking_level() > capacity - result.sum(offer => offer.amount)
+    }
+  }
+
+  // Partners. A peer that gives nothing back can only get a trial.
+  claim every offer in result { offer.is_trial or @is_fair_price(offer) }
+
+  // One that does give back isn't left out unless it doesn't fit beside the trial's share and the
+  // partners that give back at least as much per unit. It only has to fit beside more than the
+  // share if the trial's peer needs that, and has answered at a better rate. (With no trial, none
+  // is left out.)
+  claim every offer in result {
+    if offer.is_trial { @leaves_out_fairly(offer, result, capacity) }
+  }
+
+  // Top-ups. There are none unless returns are weighed. In a round with no trial, no capacity is
+  // idle while a partner is short of its target.
+  claim every offer in result { offer.top_up == 0 or @settings.weigh_returns }
+  claim result.any(offer => offer.is_trial)
+    or result.sum(offer => offer.amount) == capacity
+    or every offer in result { @meets_target(offer) }
+
+  // Trials. There's one slot. It has no top-up, and gets all of the saved share that its peer asks.
+  claim result.count(offer => offer.is_trial) <= 1
+  claim every offer in result {
+    if offer.is_trial {
+      offer.top_up == 0
+        and @record(offer.peer) is some(record)
+        and min(record.asking_level(), @share_of(capacity)) <= offer.amount <= record.asking_level()
+    }
+  }
 
   // A new trial starts if anyone is left out. It's for a full term.
   claim if capacity > 0 and not result.any(offer => offer.is_trial) {
@@ -229,6 +230,15 @@ pub fn Slots.next_round(edit self, capacity: Units) -> List<Offer<Id>> {
     if offer.is_trial and old @trial is none { @owes(offer.peer, @settings.trial_rounds - 1) }
   }
 
+  // A trial gets each round that it's owed, and is a step up in all of them or in none.
+  claim if capacity == 0 { @trial == old @trial }
+  claim if capacity > 0 and old @trial is some(trial) {
+    result.any(offer => offer.is_trial and offer.peer == trial.peer)
+      and @owes(trial.peer, trial.rounds_left - 1)
+  }
+
+  claim if old @trial is not none { @is_trial_a_step_up == old @is_trial_a_step_up }
+
   // Each trial is counted once, when it begins, and the count starts again when its peer answers.
   claim every peer, record in @records {
     is_beginning = old @trial is none and result.any(offer => offer.is_trial and offer.peer == peer)
@@ -236,16 +246,6 @@ pub fn Slots.next_round(edit self, capacity: Units) -> List<Offer<Id>> {
       and record.trials_since_answer
         == (if before.has_answered(@settings) { 0 } else { before.trials_since_answer })
           + Int(is_beginning)
-  }
-
-  // Every record is kept, and has learned from the round that ended.
-  claim @settings == old @settings
-  claim every peer: Id {
-    if (old self).record(peer) is some(before) {
-      @record(peer) is some(after) and after.has_learned(before, @settings)
-    } else {
-      @record(peer) is none
-    }
   }
 
   @close_round()

@@ -166,14 +166,18 @@ fn Slots.finish_top_up(edit self, edit offers: List<Offer<Id>>, capacity: Units)
   claim @has_same_history(old self) and @counts_trial(none, old self)
   claim @holds(offers) and offers.sum(offer => offer.amount) <= capacity
   claim every offer in offers { not offer.is_trial and @is_fair_price(offer) }
-  claim @tops_up_from(capacity - (old offers).sum(offer => offer.amount), old offers, offers)
+  claim @spends_room_on_top_ups(
+    capacity - (old offers).sum(offer => offer.amount),
+    old offers,
+    offers,
+  )
   claim offers.sum(offer => offer.amount) == capacity
     or every offer in offers { @meets_target(offer) }
 
-  left = capacity - offers.sum(offer => offer.amount)
+  room = capacity - offers.sum(offer => offer.amount)
   last = offers.pop() else return
   edit record = @records[last.peer]
-  record.offer = min(record.target(), last.amount + left)
+  record.offer = min(record.target(), last.amount + room)
   offers.push(Offer { ..last, amount: record.offer, top_up: record.offer - record.asking_level() })
 }
 
