@@ -1,13 +1,14 @@
 // Searches for a peer's asking level: the least offer that it will reciprocate.
 //
 // The level is cut while the peer is steady. When the peer refuses a cut, the cut is undone and the
-// level rests there for a long while, since each refusal costs some rounds of return.
+// level rests there for a long while, since each refusal costs some rounds of return. At any
+// other stop the level is raised, or doubled if the peer has no return.
 //
 // With weigh_returns, a review takes the place of each cut. It moves the target, which is what a
 // partner is offered if there's room, and the level is only cut if the target falls below it.
 
 import ./review { Review, due_target }
-import ./settings { Percent, Positive, Settings, Units, lowered, raised }
+import ./settings { Positive, Settings, Units, doubled, lowered, raised }
 
 pub type Asking {
   pub readonly level: Positive,
@@ -47,32 +48,45 @@ pub fn Asking.note_return(edit self, offer: Units, received: Positive, settings:
 
   if offer < @level {
     @cut_to(offer, settings)
+    @forget_reviews()
   } else if @rounds_until_cut > 1 {
     @rounds_until_cut -= 1
   } else if settings.weigh_returns {
-    review = Review { offer, received }
-    target = review.next_target(@previous_review, settings)
-    @cut_to(target, settings)
-    @target = target
-    @previous_review = review
+    @apply_review(Review { offer, received }, settings)
   } else {
     @cut_to(lowered(@level, settings.lower_percent), settings)
+    @forget_reviews()
   }
 }
 
-// If the level is no higher than what's wanted, it stays, and no earlier cut can be undone.
-fn Asking.cut_to(edit self, wanted: Units, settings: Settings) {
-  before = @level
-  @start_over(min(max(wanted, settings.min_offer), before), settings.steady_rounds)
-  if @level < before { @level_before_cut = before }
+// Moves the target, and cuts the level if the target falls below it. The review is kept even then,
+// since the next one has to see what the cut cost.
+fn Asking.apply_review(edit self, review: Review, settings: Settings) {
+  proved require review.offer >= @level
+
+  target = review.next_target(@previous_review, settings)
+  @cut_to(target, settings)
+  @target = target
+  @previous_review = review
 }
 
-fn Asking.start_over(edit self, level: Positive, rounds_until_cut: Positive) {
-  self = Asking { level, target: level, rounds_until_cut }
+// Lowers the level, and starts counting toward the next cut. If the level is no higher than what's
+// wanted, it stays, and no earlier cut can be undone.
+fn Asking.cut_to(edit self, wanted: Units, settings: Settings) {
+  level = min(max(wanted, settings.min_offer), @level)
+  @level_before_cut = if level < @level { @level } else { none }
+  @level = level
+  @rounds_until_cut = settings.steady_rounds
+}
+
+// Only a review can keep the target above the level, so any other cut brings it down too.
+fn Asking.forget_reviews(edit self) {
+  @target = @level
+  @previous_review = none
 }
 
 // Learns from a silent round that counts toward a stop.
-pub fn Asking.note_silence(edit self, raise_percent: Percent, settings: Settings) {
+pub fn Asking.note_silence(edit self, has_return: Bool, settings: Settings) {
   // A peer that has stopped gets a higher level, and until then its level stays the same.
   claim if old @silent_rounds + 1 >= settings.stop_rounds {
     @level > old @level or @level == old @level == Int.max_value()
@@ -80,7 +94,7 @@ pub fn Asking.note_silence(edit self, raise_percent: Percent, settings: Settings
     @level == old @level and @silent_rounds == old @silent_rounds + 1
   }
 
-  claim @follows_silence(old self, raise_percent, settings)
+  claim @follows_silence(old self, has_return, settings)
 
   if @silent_rounds < settings.stop_rounds - 1 {
     @silent_rounds += 1
@@ -89,9 +103,16 @@ pub fn Asking.note_silence(edit self, raise_percent: Percent, settings: Settings
 
   if @level_before_cut is some(before) {
     @start_over(before, settings.retest_rounds)
+  } else if has_return {
+    @start_over(raised(@level, settings.raise_percent), settings.steady_rounds)
   } else {
-    @start_over(raised(@level, raise_percent), settings.steady_rounds)
+    // A peer that's giving nothing could be asking for any amount, so the search moves faster.
+    @start_over(doubled(@level), settings.steady_rounds)
   }
+}
+
+fn Asking.start_over(edit self, level: Positive, rounds_until_cut: Positive) {
+  self = Asking { level, target: level, rounds_until_cut }
 }
 
 // These definitions are for claims, and are never compiled.
@@ -142,7 +163,7 @@ spec fn Asking.follows_cut(self, before: Asking, wanted: Int, settings: Settings
 pub spec fn Asking.follows_silence(
   self,
   before: Asking,
-  raise_percent: Int,
+  has_return: Bool,
   settings: Settings,
 ) -> Bool {
   if before.silent_rounds + 1 < settings.stop_rounds {
@@ -151,7 +172,8 @@ pub spec fn Asking.follows_silence(
   } else if before.level_before_cut is some(level) {
     @starts_at(level, settings.retest_rounds) and @level_before_cut is none and @has_started_over()
   } else {
-    wanted = (before.level * (100 + raise_percent) + 99) / 100
+    one_raise = (before.level * (100 + settings.raise_percent) + 99) / 100
+    wanted = if has_return { one_raise } else { 2 * before.level }
     @starts_at(min(wanted, Int.max_value()), settings.steady_rounds)
       and @level_before_cut is none
       and @has_started_over()

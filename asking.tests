@@ -6,7 +6,7 @@ fn levels_after(rounds: Str, settings: Settings = Settings { first_offer: 100 })
     match round {
       'R' => asking.note_return(asking.level, 1, settings)
       'G' => asking.note_return(0, 1, settings)
-      else => asking.note_silence(settings.raise_percent, settings)
+      else => asking.note_silence(has_return: true, settings)
     }
 
     levels.push(asking.level)
@@ -72,6 +72,15 @@ test "a raise stops at the largest Int" {
   expect levels_after("SSSS", Settings { first_offer: most - 1 }) == [most - 1, most, most, most]
 }
 
+test "a peer with no return has its level doubled at each stop, up to the largest Int" {
+  most = Int.max_value()
+  (first_offer, level) = each((100, 400), (most / 3, most))
+  settings = Settings { first_offer }
+  var asking = Asking.new(settings)
+  for _ in 0..4 { asking.note_silence(has_return: false, settings) }
+  expect asking.level == level
+}
+
 const weighing = Settings {
   first_offer: 100,
   steady_rounds: 1,
@@ -86,7 +95,7 @@ fn after_matching(offers: [Units]) -> (Int, Int) {
     if offer > 0 {
       asking.note_return(offer, offer, weighing)
     } else {
-      asking.note_silence(weighing.raise_percent, weighing)
+      asking.note_silence(has_return: true, weighing)
     }
   }
 

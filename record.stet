@@ -109,27 +109,44 @@ internal fn Record.close_round(edit self, settings: Settings) {
   claim @trials_since_answer
     == if (old self).has_answered(settings) { 0 } else { old @trials_since_answer }
 
+  // The order matters. A token and the return are judged by the estimates that the round began
+  // with, but the level and the last answer learn from the new return.
   received = @counted_return(settings)
+  @learn_return(received, settings)
+  @learn_level(received, settings)
+  @note_answer(received)
+  @advance_round()
+}
+
+fn Record.learn_return(edit self, received: Units, settings: Settings) {
   if @offer >= @asking.level {
     @returns.add(@without_top_up(received), settings.memory_rounds)
   } else {
     @returns.add_if_better(received, settings.memory_rounds)
   }
+}
 
-  @largest_unanswered = max(@largest_unanswered, @offer)
+fn Record.learn_level(edit self, received: Units, settings: Settings) {
   if received > 0 {
-    @largest_unanswered = 0
     @asking.note_return(@offer, received, settings)
-    if @offer > 0 {
-      @trials_since_answer = 0
-      @last_answer = Answer { price: @offer, worth: max(received, @returns.expected) }
-    }
   } else if @counts_toward_stop() {
-    // A peer that's giving nothing could be asking for any amount, so its level is doubled.
-    raise_percent = if @returns.expected == 0 { 100 } else { settings.raise_percent }
-    @asking.note_silence(raise_percent, settings)
+    @asking.note_silence(has_return: @returns.expected > 0, settings)
   }
+}
 
+// Remembers whether the peer answered its offer, which decides what its next trials may use. A gift
+// isn't an answer, but it does clear the offers that a step up has to pass.
+fn Record.note_answer(edit self, received: Units) {
+  @largest_unanswered = if received > 0 { 0 } else { max(@largest_unanswered, @offer) }
+  if received > 0 and @offer > 0 {
+    @trials_since_answer = 0
+    @last_answer = Answer { price: @offer, worth: max(received, @returns.expected) }
+  }
+}
+
+// Counts the round toward the peer's wait, clears its amounts, and settles whether the peer sits
+// out the next one.
+fn Record.advance_round(edit self) {
   if @offer > 0 { @rounds_waited = 0 } else { @rounds_waited += 1 }
   @offer = 0
   @given = 0
@@ -220,10 +237,8 @@ internal spec fn Record.has_learned(self, before: Record, settings: Settings) ->
     @asking == before.asking
   } else if before.level_before_cut() is none and 2 * before.given <= before.asking_level() {
     @asking == before.asking
-  } else if @expected_return() > 0 {
-    @asking.follows_silence(before.asking, settings.raise_percent, settings)
   } else {
-    @asking.follows_silence(before.asking, 100, settings)
+    @asking.follows_silence(before.asking, has_return: @expected_return() > 0, settings)
   }
 
   is_answer_right = if before.has_answered(settings) {

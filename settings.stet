@@ -53,3 +53,10 @@ pub fn raised(amount: Positive, percent: Percent) -> Positive {
 
   amount.saturating_add(percent_of(amount, percent))
 }
+
+// Like a raise, this ends at the largest Int.
+pub fn doubled(amount: Positive) -> Positive {
+  claim result == min(2 * amount, Int.max_value())
+
+  amount.saturating_add(amount)
+}
