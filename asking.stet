@@ -16,7 +16,9 @@ pub type Asking {
   previous_review: Review? = none,
   // The level to go back to if the peer refuses the latest cut.
   pub readonly level_before_cut: Positive? = none,
-  pub readonly rounds_until_cut: Positive,
+  // How many more whole offers the peer has to answer before its next cut. With weigh_returns it
+  // gets a review instead, which may raise the target.
+  pub readonly rounds_until_cut_or_review: Positive,
   pub readonly silent_rounds: Units = 0,
 }
   claim @target >= @level
@@ -28,7 +30,7 @@ pub fn Asking.new(settings: Settings) -> Asking {
   Asking {
     level: settings.first_offer,
     target: settings.first_offer,
-    rounds_until_cut: settings.steady_rounds,
+    rounds_until_cut_or_review: settings.steady_rounds,
   }
 }
 
@@ -37,11 +39,11 @@ pub fn Asking.note_return(edit self, offer: Units, received: Positive, settings:
   // A level never rises for reciprocating, and a steady peer's is cut unless returns are weighed.
   claim @level <= old @level
   claim @level >= min(old @level, settings.min_offer)
-  claim if offer > 0 and old @rounds_until_cut == 1 and old @level > settings.min_offer {
+  claim if offer > 0 and old @rounds_until_cut_or_review == 1 and old @level > settings.min_offer {
     settings.weigh_returns or @level < old @level
   }
 
-  claim @follows_return(old self, offer, received, settings)
+  claim @is_after_return(old self, offer, received, settings)
 
   @silent_rounds = 0
   if offer == 0 { return }
@@ -49,8 +51,8 @@ pub fn Asking.note_return(edit self, offer: Units, received: Positive, settings:
   if offer < @level {
     @cut_to(offer, settings)
     @forget_reviews()
-  } else if @rounds_until_cut > 1 {
-    @rounds_until_cut -= 1
+  } else if @rounds_until_cut_or_review > 1 {
+    @rounds_until_cut_or_review -= 1
   } else if settings.weigh_returns {
     @apply_review(Review { offer, received }, settings)
   } else {
@@ -70,13 +72,13 @@ fn Asking.apply_review(edit self, review: Review, settings: Settings) {
   @previous_review = review
 }
 
-// Lowers the level, and starts counting toward the next cut. If the level is no higher than what's
-// wanted, it stays, and no earlier cut can be undone.
+// Lowers the level, and starts counting toward the next cut or review. If the level is no higher
+// than what's wanted, it stays, and no earlier cut can be undone.
 fn Asking.cut_to(edit self, wanted: Units, settings: Settings) {
   level = min(max(wanted, settings.min_offer), @level)
   @level_before_cut = if level < @level { @level } else { none }
   @level = level
-  @rounds_until_cut = settings.steady_rounds
+  @rounds_until_cut_or_review = settings.steady_rounds
 }
 
 // Only a review can keep the target above the level, so any other cut brings it down too.
@@ -94,7 +96,7 @@ pub fn Asking.note_silence(edit self, has_return: Bool, settings: Settings) {
     @level == old @level and @silent_rounds == old @silent_rounds + 1
   }
 
-  claim @follows_silence(old self, has_return, settings)
+  claim @is_after_silence(old self, has_return, settings)
 
   if @silent_rounds < settings.stop_rounds - 1 {
     @silent_rounds += 1
@@ -111,8 +113,8 @@ pub fn Asking.note_silence(edit self, has_return: Bool, settings: Settings) {
   }
 }
 
-fn Asking.start_over(edit self, level: Positive, rounds_until_cut: Positive) {
-  self = Asking { level, target: level, rounds_until_cut }
+fn Asking.start_over(edit self, level: Positive, rounds_until_cut_or_review: Positive) {
+  self = Asking { level, target: level, rounds_until_cut_or_review }
 }
 
 // These definitions are for claims, and are never compiled.
@@ -124,7 +126,7 @@ pub spec fn Asking.is_new(self, settings: Settings) -> Bool {
 }
 
 // Whether this is exactly what a round with a return should lead to.
-pub spec fn Asking.follows_return(
+pub spec fn Asking.is_after_return(
   self,
   before: Asking,
   offer: Int,
@@ -132,25 +134,29 @@ pub spec fn Asking.follows_return(
   settings: Settings,
 ) -> Bool {
   if 0 < offer < before.level {
-    @follows_cut(before, offer, settings) and @has_started_over()
-  } else if offer <= 0 or before.rounds_until_cut > 1 {
-    @rounds_until_cut == before.rounds_until_cut - Int(offer > 0)
-      and self == Asking { ..before, rounds_until_cut: @rounds_until_cut, silent_rounds: 0 }
+    @is_after_cut(before, offer, settings) and @has_started_over()
+  } else if offer <= 0 or before.rounds_until_cut_or_review > 1 {
+    @rounds_until_cut_or_review == before.rounds_until_cut_or_review - Int(offer > 0)
+      and self == Asking {
+        ..before,
+        rounds_until_cut_or_review: @rounds_until_cut_or_review,
+        silent_rounds: 0,
+      }
   } else if settings.weigh_returns {
     @target == due_target(offer, received, before.previous_review, settings)
-      and @follows_cut(before, @target, settings)
+      and @is_after_cut(before, @target, settings)
       and @previous_review is some(review)
       and review.offer == offer
       and review.received == received
   } else {
     // The part that's kept is rounded down, since the cut is rounded up.
-    @follows_cut(before, before.level * (100 - settings.lower_percent) / 100, settings)
+    @is_after_cut(before, before.level * (100 - settings.lower_percent) / 100, settings)
       and @has_started_over()
   }
 }
 
 // Whether the level has come down to what's wanted, if that's lower, and only that can be undone.
-spec fn Asking.follows_cut(self, before: Asking, wanted: Int, settings: Settings) -> Bool {
+spec fn Asking.is_after_cut(self, before: Asking, wanted: Int, settings: Settings) -> Bool {
   @starts_at(min(max(wanted, settings.min_offer), before.level), settings.steady_rounds)
     and if @level < before.level {
       @level_before_cut == before.level
@@ -160,7 +166,7 @@ spec fn Asking.follows_cut(self, before: Asking, wanted: Int, settings: Settings
 }
 
 // Whether this is exactly what a silent round that counts toward a stop should lead to.
-pub spec fn Asking.follows_silence(
+pub spec fn Asking.is_after_silence(
   self,
   before: Asking,
   has_return: Bool,
@@ -184,14 +190,14 @@ pub spec fn Asking.follows_silence(
 // only above the level if returns are weighed.
 pub spec fn Asking.obeys(self, settings: Settings) -> Bool {
   @level >= settings.min_offer
-    and @rounds_until_cut <= max(settings.steady_rounds, settings.retest_rounds)
+    and @rounds_until_cut_or_review <= max(settings.steady_rounds, settings.retest_rounds)
     and @silent_rounds < settings.stop_rounds
     and (settings.weigh_returns or @target == @level)
 }
 
-// Whether the peer has a fresh start at a level, which is cut after this many returns.
-spec fn Asking.starts_at(self, level: Int, rounds_until_cut: Int) -> Bool {
-  @level == level and @rounds_until_cut == rounds_until_cut and @silent_rounds == 0
+// Whether the peer has a fresh start at a level, which is cut or reviewed after so many returns.
+spec fn Asking.starts_at(self, level: Int, rounds: Int) -> Bool {
+  @level == level and @rounds_until_cut_or_review == rounds and @silent_rounds == 0
 }
 
 pub spec fn Asking.has_started_over(self) -> Bool { @target == @level and @previous_review is none }

@@ -34,7 +34,7 @@ spec fn Slots.share_of(self, capacity: Int) -> Int {
 
 // Whether a round's offers are right, if these partners were chosen first. on_trial is the peer
 // whose trial was already under way, if any.
-spec fn Slots.follows_choice(
+spec fn Slots.is_round_built_on(
   self,
   partners: [Offer<Id>],
   offers: [Offer<Id>],

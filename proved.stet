@@ -55,11 +55,18 @@ pub fn reconnect(edit slots: Slots<Text>, peer: Text) {
 
 // Being away when a round ends doesn't change what's learned from it.
 pub proof fn absence_hides_nothing(record: Record, settings: Settings) {
-  claim if record.with_connection(false).after_round(settings) returns away {
-    if record.with_connection(true).after_round(settings) returns here {
+  claim if after_round(record.with_connection(false), settings) returns away {
+    if after_round(record.with_connection(true), settings) returns here {
       identical(away.with_connection(true), here)
     }
   }
+}
+
+// A claim can't call `close_round`, which edits its record, so this gives the change as a value.
+fn after_round(record: Record, settings: Settings) -> Record {
+  var next = record
+  next.close_round(settings)
+  next
 }
 
 // Unless returns are weighed, a partner that gives something for each offer is never offered more,
@@ -80,7 +87,7 @@ pub fn steady_partner_is_offered_less(edit slots: Slots<Text>, peer: Text, calls
       and now.asking_level() <= first
       and (now.asking_level() < first
         or first == settings.min_offer
-        or answered + now.rounds_until_cut() <= longest_wait)
+        or answered + now.rounds_until_cut_or_review() <= longest_wait)
 
     before = record_of(slots, peer)
     if call is :next_round(_) and before.offer > 0 {

@@ -181,7 +181,7 @@ pub fn Slots.next_round(edit self, capacity: Units) -> List<Offer<Id>> {
   // who begins a trial, what it's offered, and who may lose an offer to it.
   claim if capacity > 0 {
     any partners: List<Offer<Id>> {
-      @follows_choice(partners, result, capacity, old @trial?.peer)
+      @is_round_built_on(partners, result, capacity, old @trial?.peer)
     }
   }
 

@@ -82,6 +82,8 @@ internal fn Record.is_waiting(self) -> Bool {
 internal fn Record.is_in_full_turn(self) -> Bool {
   claim result == @has_full_turn()
 
+  // A power of two has one bit set. A trial is counted as it begins, so a count of 0 means that the
+  // peer has answered during this one, which makes the rest of it a full turn too.
   @trials_since_answer.count_ones() <= 1
 }
 
@@ -156,13 +158,6 @@ fn Record.advance_round(edit self) {
   if @is_sitting_out { @rounds_to_sit_out -= 1 }
 }
 
-// The same change as a value, so that a claim can compare two of them.
-internal fn Record.after_round(self, settings: Settings) -> Record {
-  var next = self
-  next.close_round(settings)
-  next
-}
-
 // What the peer has given in this round, or 0 if that's a token.
 internal fn Record.counted_return(self, settings: Settings) -> Units {
   claim result == if @has_given(settings) { @received } else { 0 }
@@ -219,9 +214,9 @@ internal spec fn Record.has_learned(self, before: Record, settings: Settings) ->
   received = if before.has_given(settings) { before.received } else { 0 }
   is_return_right = if before.offer >= before.asking_level() {
     learned = before.share_for_level(received)
-    @returns.follows(before.returns, learned, settings.memory_rounds, at_least: 0)
+    @returns.is_after_adding(before.returns, learned, settings.memory_rounds, at_least: 0)
   } else if received > before.expected_return() {
-    @returns.follows(
+    @returns.is_after_adding(
       before.returns,
       received,
       settings.memory_rounds,
@@ -232,13 +227,13 @@ internal spec fn Record.has_learned(self, before: Record, settings: Settings) ->
   }
 
   is_level_right = if received > 0 {
-    @asking.follows_return(before.asking, before.offer, received, settings)
+    @asking.is_after_return(before.asking, before.offer, received, settings)
   } else if before.offer < before.asking_level() {
     @asking == before.asking
   } else if before.level_before_cut() is none and 2 * before.given <= before.asking_level() {
     @asking == before.asking
   } else {
-    @asking.follows_silence(before.asking, has_return: @expected_return() > 0, settings)
+    @asking.is_after_silence(before.asking, has_return: @expected_return() > 0, settings)
   }
 
   is_answer_right = if before.has_answered(settings) {
@@ -292,13 +287,16 @@ internal spec fn Record.aims_within(self, amount: Int, settings: Settings) -> Bo
   @asking.aims_within(amount, settings)
 }
 
-// Whether the peer has answered during this trial, or it's the 1st, 2nd, 4th and so on.
+// Whether the peer has answered during this trial, or it's the 1st, 2nd, 4th and so on. The count
+// is a Size, which is at most 2^56, so no higher power can match it.
 internal spec fn Record.has_full_turn(self) -> Bool {
   opaque
-  @trials_since_answer == 0 or any power in 0..57 { @trials_since_answer == 1 << power }
+  @trials_since_answer == 0 or any power in 0..=56 { @trials_since_answer == 1 << power }
 }
 
-internal spec fn Record.rounds_until_cut(self) -> Int { @asking.rounds_until_cut }
+internal spec fn Record.rounds_until_cut_or_review(self) -> Int {
+  @asking.rounds_until_cut_or_review
+}
 
 internal spec fn Record.level_before_cut(self) -> Int? { @asking.level_before_cut }
 

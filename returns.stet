@@ -15,7 +15,7 @@ pub fn Returns.new() -> Returns { Returns {} }
 pub fn Returns.add(edit self, received: Units, memory_rounds: Positive) {
   claim if received > 0 { @expected > 0 } else { old @expected > 0 or @expected == 0 }
   claim if (old self).fits(memory_rounds) {
-    @follows(old self, received, memory_rounds, at_least: 0)
+    @is_after_adding(old self, received, memory_rounds, at_least: 0)
   }
 
   // The rounds before a peer starts to give say nothing about how much it gives.
@@ -52,7 +52,7 @@ fn mean_rounded_up(amounts: [Units]) -> Units {
 
 // Whether the estimate is the mean, rounded up, of the latest rounds since the peer began to give,
 // or else at_least if that's more.
-pub spec fn Returns.follows(
+pub spec fn Returns.is_after_adding(
   self,
   before: Returns,
   received: Int,
