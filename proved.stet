@@ -1,4 +1,5 @@
 // Laws about several calls. This file has no "pub module" line, so users can't import it.
+// Each law is named for what it promises, and the helpers that make its calls are at the end.
 
 // Amounts come from untrusted peers, so the package has to prove that none can cause a panic. This
 // line covers every module that's imported from here. It mustn't be in one that users import, or
@@ -25,18 +26,12 @@ pub fn trial_lasts_its_term(edit slots: Slots<Text>, calls: [Call]) -> Bool {
   for call in calls {
     invariant slots.trial is some(now) and now.peer == trial.peer and now.rounds_left == owed
 
-    match call {
-      :join(peer) => slots.join(peer)
-      :leave(peer) => if peer != trial.peer { slots.leave(peer) }
-      :suspend(peer, rounds) => slots.suspend(peer, rounds) catch _ {}
-      :report(peer, given, received) => slots.report(peer, given, received) catch _ {}
-      :next_round(capacity) => {
-        offers = slots.next_round(capacity)
-        if capacity == 0 { continue }
-        if not offers.any(offer => offer.is_trial and offer.peer == trial.peer) { return false }
-        owed -= 1
-        if owed == 0 { break }
-      }
+    if call is :leave(peer) and peer == trial.peer { continue }
+    offer = offer_after(edit slots, call, trial.peer)
+    if call is :next_round(capacity) and capacity > 0 {
+      if offer?.is_trial != true { return false }
+      owed -= 1
+      if owed == 0 { break }
     }
   }
 
@@ -44,7 +39,7 @@ pub fn trial_lasts_its_term(edit slots: Slots<Text>, calls: [Call]) -> Bool {
 }
 
 // Leaving and joining again puts every record back exactly as it was.
-pub fn reconnect(edit slots: Slots<Text>, peer: Text) {
+pub fn reconnecting_changes_no_record(edit slots: Slots<Text>, peer: Text) {
   require slots.is_connected(peer)
 
   claim every anyone: Text { identical(slots.record(anyone), (old slots).record(anyone)) }
@@ -95,7 +90,7 @@ pub fn steady_partner_is_offered_less(edit slots: Slots<Text>, peer: Text, calls
       answered += 1
     }
 
-    offer = offer_from(edit slots, call, peer) else continue
+    offer = offer_after(edit slots, call, peer) else continue
     if offer.amount > first { return false }
     if answered >= longest_wait and offer.amount == first > settings.min_offer { return false }
   }
@@ -128,7 +123,7 @@ pub fn stopped_partner_is_offered_more(edit slots: Slots<Text>, peer: Text, call
       unanswered += 1
     }
 
-    offer = offer_from(edit slots, call, peer) else continue
+    offer = offer_after(edit slots, call, peer) else continue
     if offer.is_trial { continue }
     asked = offer.amount - offer.top_up
     if asked < first { return false }
@@ -153,7 +148,7 @@ pub fn refused_cut_is_undone(
 
   settings = slots.settings
   uncut = record_of(slots, peer).asking_level()
-  _ = offer_from(edit slots, :next_round(capacity), peer)
+  make_call(edit slots, :next_round(capacity))
   if record_of(slots, peer).asking_level() >= uncut { return true }
 
   var unanswered = 0
@@ -165,7 +160,7 @@ pub fn refused_cut_is_undone(
 
     before = record_of(slots, peer)
     if before.counted_return(settings) > 0 { break }
-    _ = offer_from(edit slots, call, peer)
+    make_call(edit slots, call)
     if call is :next_round(_) and before.offer >= before.asking_level() { unanswered += 1 }
     if unanswered == settings.stop_rounds { return record_of(slots, peer).asking_level() == uncut }
   }
@@ -175,7 +170,7 @@ pub fn refused_cut_is_undone(
 
 // Offers that aren't delivered can undo a cut, but never raise an asking level otherwise. This
 // makes the calls until the peer has been given more than half of its level in a round.
-pub fn deliver_too_little(edit slots: Slots<Text>, peer: Text, calls: [Call]) {
+pub fn undelivered_offers_only_undo_a_cut(edit slots: Slots<Text>, peer: Text, calls: [Call]) {
   require slots.record(peer) is not none
 
   claim (old slots).record(peer) is some(first)
@@ -188,7 +183,7 @@ pub fn deliver_too_little(edit slots: Slots<Text>, peer: Text, calls: [Call]) {
 
     before = record_of(slots, peer)
     if before.given > before.asking_level() / 2 { break }
-    _ = offer_from(edit slots, call, peer)
+    make_call(edit slots, call)
   }
 }
 
@@ -210,7 +205,7 @@ pub fn free_rider_gets_only_trials(edit slots: Slots<Text>, peer: Text, calls: [
 
     before = record_of(slots, peer)
     if before.counted_return(settings) > 0 { break }
-    offer = offer_from(edit slots, call, peer)
+    offer = offer_after(edit slots, call, peer)
     if call is :next_round(_) and before.offer >= before.asking_level() {
       proof unanswered_offer_counts(before, record_of(slots, peer), unanswered, settings)
       unanswered += 1
@@ -234,7 +229,7 @@ pub fn unpaid_peer_keeps_its_return(edit slots: Slots<Text>, peer: Text, calls: 
     invariant slots.record(peer) is some(now) and now.offer < now.asking_level()
 
     before = record_of(slots, peer)
-    _ = offer_from(edit slots, call, peer)
+    make_call(edit slots, call)
     after = record_of(slots, peer)
     if after.expected_return() < before.expected_return() { return false }
     if after.offer >= after.asking_level() { break }
@@ -260,7 +255,7 @@ pub fn top_up_stays_near_an_answer(edit slots: Slots<Text>, peer: Text, calls: [
       largest_answered = max(largest_answered, before.offer)
     }
 
-    offer = offer_from(edit slots, call, peer) else continue
+    offer = offer_after(edit slots, call, peer) else continue
     one_raise = (i128(largest_answered) * (100 + settings.raise_percent) + 99) / 100
     if offer.top_up > 0 and offer.amount > one_raise { return false }
   }
@@ -269,7 +264,7 @@ pub fn top_up_stays_near_an_answer(edit slots: Slots<Text>, peer: Text, calls: [
 }
 
 // A token never lowers an asking level, and sets no last price or last rate.
-pub fn end_round_of_token(edit slots: Slots<Text>, peer: Text, capacity: Units) {
+pub fn token_never_lowers_a_level(edit slots: Slots<Text>, peer: Text, capacity: Units) {
   claim if slots.settings.weigh_returns
       and (old slots).record(peer) is some(before)
       and before.has_given_token() {
@@ -298,7 +293,7 @@ pub fn suspension_lasts_its_rounds(
     invariant slots.record(peer) is some(now) and now.rounds_to_sit_out == max(rounds - begun, 0)
 
     if call is :suspend(anyone, _) and anyone == peer { break }
-    offer = offer_from(edit slots, call, peer)
+    offer = offer_after(edit slots, call, peer)
     if call is not :next_round(_) { continue }
     begun += 1
     if begun <= rounds {
@@ -311,22 +306,26 @@ pub fn suspension_lasts_its_rounds(
   true
 }
 
+// Makes a call. One that's refused is ignored, since the laws have to hold then too.
+fn make_call(edit slots: Slots<Text>, call: Call) {
+  claim slots.settings == old slots.settings
+  claim every peer: Text { is_record_kept(call, peer, old slots, slots) }
+
+  match call {
+    :join(peer) => slots.join(peer)
+    :leave(peer) => slots.leave(peer)
+    :suspend(peer, rounds) => slots.suspend(peer, rounds) catch _ {}
+    :report(peer, given, received) => slots.report(peer, given, received) catch _ {}
+    :next_round(capacity) => _ = slots.next_round(capacity)
+  }
+}
+
 // Makes a call, and returns the peer's offer if the call began a round in which it has one.
-fn offer_from(edit slots: Slots<Text>, call: Call, peer: Text) -> Offer<Text>? {
+fn offer_after(edit slots: Slots<Text>, call: Call, peer: Text) -> Offer<Text>? {
   require slots.record(peer) is not none
 
   claim slots.settings == old slots.settings
-  claim (old slots).record(peer) is some(before)
-    and slots.record(peer) is some(after)
-    and after.obeys(slots.settings)
-    and if call is :next_round(_) {
-      after.has_learned(before, slots.settings)
-    } else {
-      after.has_same_estimates(before)
-        and (after.rounds_to_sit_out == before.rounds_to_sit_out
-          or (call is :suspend(anyone, _) and anyone == peer))
-    }
-
+  claim is_record_kept(call, peer, old slots, slots)
   claim if result is some(offer) {
     call is :next_round(_)
       and slots.record(peer) is some(after)
@@ -339,20 +338,31 @@ fn offer_from(edit slots: Slots<Text>, call: Call, peer: Text) -> Offer<Text>? {
       }
   }
 
-  match call {
-    :join(anyone) => slots.join(anyone)
-    :leave(anyone) => slots.leave(anyone)
-    :suspend(anyone, rounds) => slots.suspend(anyone, rounds) catch _ {}
-    :report(anyone, given, received) => slots.report(anyone, given, received) catch _ {}
-    :next_round(capacity) =>
-      return slots.next_round(capacity).first_where(offer => offer.peer == peer)
+  :next_round(capacity) = call else {
+    make_call(edit slots, call)
+    return none
   }
 
-  none
+  slots.next_round(capacity).first_where(offer => offer.peer == peer)
 }
 
 fn record_of(slots: Slots<Text>, peer: Text) -> Record {
   require slots.record(peer) is not none
 
   slots.record(peer) else panic("a record was lost")
+}
+
+// Whether any record that the peer had is kept, and learns from the call only if it ends a round.
+// Otherwise its estimates stay, and so does its suspension unless the call replaces that.
+spec fn is_record_kept(call: Call, peer: Text, was: Slots<Text>, now: Slots<Text>) -> Bool {
+  before = was.record(peer) else return true
+  now.record(peer) is some(after)
+    and after.obeys(now.settings)
+    and if call is :next_round(_) {
+      after.has_learned(before, now.settings)
+    } else {
+      after.has_same_estimates(before)
+        and (after.rounds_to_sit_out == before.rounds_to_sit_out
+          or (call is :suspend(anyone, _) and anyone == peer))
+    }
 }
