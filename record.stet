@@ -115,8 +115,7 @@ internal fn Record.close_round(edit self, settings: Settings) {
   // with, but the level and the last answer learn from the new return.
   received = @counted_return(settings)
   @learn_return(received, settings)
-  @learn_level(received, settings)
-  @note_answer(received)
+  if received > 0 { @note_return(received, settings) } else { @note_silence(settings) }
   @advance_round()
 }
 
@@ -128,21 +127,24 @@ fn Record.learn_return(edit self, received: Units, settings: Settings) {
   }
 }
 
-fn Record.learn_level(edit self, received: Units, settings: Settings) {
-  if received > 0 {
-    @asking.note_return(@offer, received, settings)
-  } else if @counts_toward_stop() {
-    @asking.note_silence(has_return: @returns.expected > 0, settings)
-  }
+// A gift clears the offers that a step up has to pass, just as an answer does.
+fn Record.note_return(edit self, received: Positive, settings: Settings) {
+  @largest_unanswered = 0
+  @asking.note_return(@offer, received, settings)
+  if @offer > 0 { @note_answer(received) }
 }
 
-// Remembers whether the peer answered its offer, which decides what its next trials may use. A gift
-// isn't an answer, but it does clear the offers that a step up has to pass.
-fn Record.note_answer(edit self, received: Units) {
-  @largest_unanswered = if received > 0 { 0 } else { max(@largest_unanswered, @offer) }
-  if received > 0 and @offer > 0 {
-    @trials_since_answer = 0
-    @last_answer = Answer { price: @offer, worth: max(received, @returns.expected) }
+fn Record.note_answer(edit self, received: Positive) {
+  proved require @offer > 0
+
+  @trials_since_answer = 0
+  @last_answer = Answer { price: @offer, worth: max(received, @returns.expected) }
+}
+
+fn Record.note_silence(edit self, settings: Settings) {
+  @largest_unanswered = max(@largest_unanswered, @offer)
+  if @counts_toward_stop() {
+    @asking.note_silence(has_return: @returns.expected > 0, settings)
   }
 }
 
