@@ -11,10 +11,12 @@ pub data Settings {
   first_offer: Positive,
   // No asking level is lowered below this.
   min_offer: Positive = 1,
-  // The share of capacity that's saved for the trial slot, and how many rounds a trial lasts.
+  // The share of capacity that's saved for the trial slot, and how many rounds a trial lasts. Keep
+  // trial_rounds above the number of rounds that peers take to react.
   trial_percent: Percent = 20,
   trial_rounds: Positive = 3,
-  // A partner's offer is cut by lower_percent each time it has reciprocated for steady_rounds.
+  // A partner's offer is cut by lower_percent each time it has reciprocated for steady_rounds. Keep
+  // that above the number of rounds that peers take to react.
   steady_rounds: Positive = 3,
   lower_percent: Percent = 10,
   // A peer has stopped once it has given nothing for stop_rounds in a row, and its offer then goes
